@@ -1,0 +1,14 @@
+# Notes
+
+## Open questions about the spec
+- **Is help limited to one prop for each figure?** The spec says that the player "can ask to have one prop placed". Here each request places one prop, and the player may ask again. The curtain call says how often they did.
+- **Should props bump into each other?** The spec calls them solid, but only speaks of their shadows. Here they pass through each other, so that no move and no help is ever blocked by another prop.
+
+## Rules that must always hold
+1. I can make every figure with the props and the keys that I'm given, whatever I've done so far.
+2. Only the shadow decides whether I've won. If it's close enough, it doesn't matter which prop went where, or how big my terminal is.
+3. A big blob that smothers the figure never wins, and nor does a shadow that leaves part of the figure out.
+4. A shadow is the one that the real solid would cast from there, and it swells as the prop nears the lamp.
+5. A round shadow looks round on my terminal, and the colors tell me truly what's uncovered and what spills.
+6. When I ask for help, one prop is placed and the others stay where I put them. If I keep asking, I win.
+7. Nothing hurries me. Until I've won, nothing changes unless I press a key.
