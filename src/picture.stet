@@ -1,0 +1,34 @@
+// Pictures in character cells. A cell is about twice as tall as it's wide, so each one shows two
+// square pixels, one above the other.
+import vectors { Vec2, vec2 }
+import extra/tui { Color, Frame, Style }
+
+pub table Ink | color: Color {
+  dark        | :numbered(232)
+  lit         | :numbered(230)
+}
+
+// The rectangle that a picture has to show, in the units of what it shows. Its y axis points up.
+pub data Region { center: Vec2<F64>, width: F64, height: F64 }
+
+fn Region.pixels_per_unit(self, frame: Frame) -> F64 {
+  min(F64(frame.columns) / @width, F64(frame.rows) * 2.0 / @height)
+}
+
+// Fills the frame with the largest picture of `region` that fits in it without being stretched.
+// Where the frame has room left over, `ink_at` is asked about points outside the region.
+pub fn paint(edit frame: Frame, region: Region, ink_at: fn(Vec2<F64>) -> Ink) {
+  pixel = 1.0 / region.pixels_per_unit(frame)
+  for row in 0..frame.rows {
+    y = region.center.y + F64(frame.rows - 2 * row - 1) * pixel
+    for column in 0..frame.columns {
+      x = region.center.x + F64(2 * column + 1 - frame.columns) / 2.0 * pixel
+      upper = ink_at(vec2(x, y + pixel / 2.0))
+      lower = ink_at(vec2(x, y - pixel / 2.0))
+
+      // Some fonts leave gaps around a block, so a cell of one color is drawn as a space.
+      glyph = if upper == lower { " " } else { "▀" }
+      frame.put(column, row, glyph, Style { color: upper.color, background: lower.color })
+    }
+  }
+}

@@ -1,0 +1,19 @@
+import ./pixels { extent, pixels_of }
+
+const square = Region { center: vec2(5.0, -3.0), width: 10.0, height: 10.0 }
+
+test "a circle is twice as many columns wide as it's rows tall, in a frame of any shape" {
+  (columns, rows, diameter) = each((40, 20, 40), (100, 10, 20), (30, 50, 30))
+  var frame = Frame.new((columns, rows))
+  paint(edit frame, square, point => {
+    if (point - square.center).length() < 5.0 { :lit } else { :dark }
+  })
+
+  expect extent(pixels_of(frame, [:lit])) == (diameter, diameter)
+}
+
+test "up is up, and right is right" {
+  var frame = Frame.new((10, 5))
+  paint(edit frame, square, point => if point.x > 9.0 and point.y > 1.0 { :lit } else { :dark })
+  expect pixels_of(frame, [:lit]) == [(9, 0)]
+}
