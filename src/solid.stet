@@ -40,7 +40,8 @@ pub data Ray { from: Vec3<F64>, toward: Vec3<F64>, enters: F64 = 0.0, leaves: F6
 
 // Returns the t at which the ray first touches the solid, or none if it misses. Each solid is the
 // overlap of a few simple shapes, and each of those cuts the ray shorter.
-pub fn Solid.first_hit(self, take ray: Ray) -> F64? {
+pub fn Solid.first_hit(self, whole: Ray) -> F64? {
+  var ray = whole
   match self {
     :block(width, height, depth) => {
       ray.keep_within(vec3(1.0, 0.0, 0.0), width)
