@@ -1,9 +1,9 @@
 // The solids that props are made in, and where a ray of light meets one.
 import vectors { Vec2, Vec3, vec2, vec3 }
 
-// Each solid is centered on the origin. Its width or length is along x, its height along y and its
-// depth along z. A wedge is a triangle that has depth. Its `peak` is 0 if its top edge is over the
-// middle of its base, and -1 or 1 if that's over the left or right end.
+// Each solid has its center of mass at the origin. Its width or length is along x, its height along
+// y and its depth along z. A wedge is a triangle that has depth. Its `peak` is 0 if its top edge is
+// over the middle of its base, and -1 or 1 if that's over the left or right end.
 pub type Solid =
   | block(width: F64, height: F64, depth: F64)
   | ball(diameter: F64)
@@ -23,16 +23,23 @@ pub fn Solid.title(self) -> Str {
 
 // No part of the solid is farther than this from its center.
 pub fn Solid.radius(self) -> F64 {
-  diagonal = match self {
-    :block(width, height, depth) | :wedge(width, height, depth, _) => {
-      vec3(width, height, depth).length()
+  match self {
+    :block(width, height, depth) => vec3(width, height, depth).length() / 2.0
+    :ball(diameter) => diameter / 2.0
+    :egg(length, diameter) => max(length, diameter) / 2.0
+    :wedge(width, height, depth, peak) => {
+      (left, top, right) = wedge_corners(width, height, peak)
+      vec2(max(top.length(), max(left.length(), right.length())), depth / 2.0).length()
     }
-    :ball(diameter) => diameter
-    :egg(length, diameter) => max(length, diameter)
-    :rod(length, diameter) => vec2(length, diameter).length()
+    :rod(length, diameter) => vec2(length, diameter).length() / 2.0
   }
+}
 
-  diagonal / 2.0
+// Returns the left, top and right corners of a wedge's triangle.
+fn wedge_corners(width: F64, height: F64, peak: F64) -> (Vec2<F64>, Vec2<F64>, Vec2<F64>) {
+  base = vec2(-peak * width / 6.0, -height / 3.0)
+  half = vec2(width / 2.0, 0.0)
+  (base - half, base + half * peak + vec2(0.0, height), base + half)
 }
 
 // The points `from + toward * t`, for each t from `enters` to `leaves`.
@@ -53,10 +60,10 @@ pub fn Solid.first_hit(self, whole: Ray) -> F64? {
       ray.keep_in_ellipsoid(vec3(2.0 / length, 2.0 / diameter, 2.0 / diameter))
     }
     :wedge(width, height, depth, peak) => {
-      top = vec2(peak * width, height) / 2.0
-      ray.keep_right_of(vec2(-width, -height) / 2.0, top)
-      ray.keep_right_of(top, vec2(width, -height) / 2.0)
-      ray.keep_within(vec3(0.0, 1.0, 0.0), height)
+      (left, top, right) = wedge_corners(width, height, peak)
+      ray.keep_right_of(left, top)
+      ray.keep_right_of(top, right)
+      ray.keep_right_of(right, left)
       ray.keep_within(vec3(0.0, 0.0, 1.0), depth)
     }
     :rod(length, diameter) => {
