@@ -1,0 +1,25 @@
+// The combined shadow on the screen, sampled on a fixed grid. It doesn't record which prop cast
+// what, and it's the same on every terminal.
+import vectors { Vec2, vec2 }
+import ./prop { Prop }
+import ./stage
+
+pub const samples_per_step = 2
+pub const columns = stage.screen_width * samples_per_step
+pub const rows = stage.screen_height * samples_per_step
+pub const sample_count = columns * rows
+
+// Whether each sample is in shadow, row by row from the top left.
+pub type Silhouette = List<Bool> where it.size == sample_count
+
+pub fn of(is_dark: fn(Vec2<F64>) -> Bool) -> Silhouette {
+  List.filled_by(sample_count, at => {
+    half_samples = vec2(F64(2 * (at % columns) + 1 - columns), F64(rows - 2 * (at / columns) - 1))
+    is_dark(half_samples / F64(2 * samples_per_step))
+  })
+}
+
+pub fn cast_by(props: [Prop]) -> Silhouette {
+  shadows = props.map(each => each.shadow())
+  of(point => shadows.any(shadow => shadow.covers(point)))
+}
