@@ -1,0 +1,82 @@
+// One figure, and the player's attempt at it.
+import ./figures { Figure }
+import ./judge { Verdict }
+import ./pose { Move, Pose }
+import ./prop { Prop }
+import ./silhouette
+
+// Where the props wait at first, around the edge of the screen.
+const wings = [
+  Pose { across: -16, up: 13 },
+  Pose { across: 11, up: -14 },
+  Pose { across: 16, up: 14 },
+  Pose { across: -17, up: -14 },
+  Pose { across: -18, up: 0 },
+  Pose { across: 18, up: 0 },
+  Pose { across: 0, up: 15 },
+]
+
+pub type Puzzle {
+  pub readonly figure: Figure,
+  pub readonly props: List<Prop>,
+  pub readonly selected: Size = 0,
+  pub readonly verdict: Verdict,
+}
+  // The player always has the very props that the figure is made of.
+  claim @props.size == @figure.marks.size and @selected < @props.size
+  claim every at in 0..@props.size { identical(@props[at].solid, @figure.marks[at].solid) }
+
+  // The verdict is always the one for the shadow that's on the screen now.
+  claim @verdict == verdict_on(@figure.marks, @props)
+
+pub fn Puzzle.new(figure: Figure) -> Puzzle {
+  props = List.filled_by(figure.marks.size, at => Prop { ..figure.marks[at], pose: wings[at] })
+  Puzzle { figure, props, verdict: verdict_on(figure.marks, props) }
+}
+
+fn verdict_on(marks: [Prop], props: [Prop]) -> Verdict {
+  judge.compare(silhouette.cast_by(marks), silhouette.cast_by(props))
+}
+
+pub proof fn only_the_shadow_counts(marks: [Prop], some_props: [Prop], other_props: [Prop]) {
+  claim if silhouette.cast_by(some_props) == silhouette.cast_by(other_props) {
+    verdict_on(marks, some_props) == verdict_on(marks, other_props)
+  }
+}
+
+pub proof fn the_marks_win(puzzle: Puzzle) {
+  claim if identical(puzzle.props, puzzle.figure.marks) { puzzle.is_won() }
+}
+
+pub fn Puzzle.is_won(self) -> Bool { @verdict.is_win() }
+
+// Does nothing if there's no such prop.
+pub fn Puzzle.select(edit self, at: Size) {
+  claim @selected == if at < @props.size { at } else { old @selected }
+  claim identical(@props, old @props)
+
+  if at < @props.size { @selected = at }
+}
+
+pub fn Puzzle.select_next(edit self) { @select((@selected + 1) % @props.size) }
+
+pub fn Puzzle.select_previous(edit self) { @select((@selected - 1).floor_mod(@props.size)) }
+
+// Moves the selected prop. Once the figure is made, the props stay as they are.
+pub fn Puzzle.move(edit self, move: Move) {
+  claim every at in 0..@props.size {
+    @props[at].pose
+      == if at == old @selected and not (old self).is_won() {
+        (old @props)[at].pose.after(move)
+      } else {
+        (old @props)[at].pose
+      }
+  }
+
+  if not @is_won() { @put_selected(@props[@selected].pose.after(move)) }
+}
+
+fn Puzzle.put_selected(edit self, pose: Pose) {
+  @props[@selected].pose = pose
+  @verdict = verdict_on(@figure.marks, @props)
+}

@@ -1,0 +1,58 @@
+type Step = select(Size) | move(Move)
+type Steps = List<Step> where it.size <= 20
+type Level = Size where it < figures.all.size
+
+fn after_steps(level: Level, steps: Steps) -> Puzzle {
+  var puzzle = Puzzle.new(figures.all[level])
+  for step in steps {
+    match step {
+      :select(at) => puzzle.select(at % puzzle.props.size)
+      :move(move) => puzzle.move(move)
+    }
+  }
+
+  puzzle
+}
+
+fn Puzzle.walk(edit self, at: Size, to: Pose) {
+  @select(at)
+  for move in pose.route(@props[at].pose, to) { @move(move) }
+}
+
+test "each figure starts unsolved, and moves alone solve it" {
+  var puzzle = Puzzle.new(figures.all[each(0..figures.all.size)])
+  expect not puzzle.verdict.is_close_in_area()
+  for at, mark in copy puzzle.figure.marks { puzzle.walk(at, mark.pose) }
+  expect puzzle.is_won()
+}
+
+test "the rabbit's ears can change places" {
+  var puzzle = Puzzle.new(figures.rabbit), marks = copy figures.rabbit.marks
+  marks.swap(2, 3)
+  for at, mark in marks { puzzle.walk(at, mark.pose) }
+  expect puzzle.is_won()
+}
+
+test "a figure that's been made can't be spoiled by a key that's still held down" {
+  var puzzle = Puzzle.new(figures.cottage)
+  for at, mark in figures.cottage.marks { puzzle.walk(at, mark.pose) }
+  for _ in 0..10 { puzzle.move(:left) }
+  expect puzzle.is_won()
+}
+
+test "a move changes only the selected prop" (level: Level, steps: Steps, move: Move) {
+  before = after_steps(level, steps)
+  var puzzle = copy before, expected = copy before.props
+  puzzle.move(move)
+  expected[before.selected].pose = before.props[before.selected].pose.after(move)
+  expect puzzle.props == expected
+}
+
+test "selecting goes around, and ignores a prop that isn't there" {
+  var puzzle = Puzzle.new(figures.cottage)
+  puzzle.select_previous()
+  puzzle.select(3)
+  expect puzzle.selected == 2
+  puzzle.select_next()
+  expect puzzle.selected == 0
+}
