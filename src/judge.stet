@@ -25,6 +25,14 @@ pub fn Verdict.is_win(self) -> Bool {
   @is_close_in_area() and not @misses_a_part and not @has_a_stray_part
 }
 
+// Rounds up, so that it shows more than `tolerance_percent` just when the area is too large.
+pub fn Verdict.percent_of_figure(self, amount: Size) -> Int {
+  require @figure_area > 0
+  claim (result <= tolerance_percent) == (amount * 100 <= @figure_area * tolerance_percent)
+
+  (amount * 100).ceil_div(@figure_area)
+}
+
 pub fn compare(figure: Silhouette, shadow: Silhouette) -> Verdict {
   // This is the whole rule for a win.
   claim result.is_win()

@@ -6,6 +6,8 @@ import io
 import screen_io { ScreenIo }
 import terminal
 import extra/term_ui as ui
+import ./figures
+import ./puzzle { Puzzle }
 import ./view
 
 // Slide and turn props between a lamp and a screen until their shadow matches a figure.
@@ -16,9 +18,11 @@ const time_to_stop = 5s
 
 // Takes over the terminal, runs the view until it ends, and then puts the terminal back.
 fn run_on_screen() -> ui.Ending {
-  var state = ()
+  var state = Puzzle.new(figures.cottage)
   (ending, received) = terminal.full_screen(time_to_stop, screen => with ScreenIo = screen.io() {
-    ui.run(edit state, (edit _draft, edit provider) => with ui.View = edit provider { view.show() })
+    ui.run(edit state, (edit draft, edit provider) => with ui.View = edit provider {
+      view.show(edit draft)
+    })
   })
 
   // If a signal stopped the program, it exits by that signal once main has returned.

@@ -3,9 +3,14 @@
 import vectors { Vec2, vec2 }
 import extra/tui { Color, Frame, Style }
 
-pub table Ink | color: Color {
-  dark        | :numbered(232)
-  lit         | :numbered(230)
+pub table Ink      | color: Color {
+  dark             | :numbered(232)
+  lit              | :numbered(230)
+  uncovered        | :numbered(152)
+  covered          | :numbered(235)
+  spill            | :numbered(131)
+  selected_covered | :numbered(55)
+  selected_spill   | :numbered(202)
 }
 
 // The rectangle that a picture has to show, in the units of what it shows. Its y axis points up.

@@ -1,7 +1,8 @@
 // The lit screen, as it's seen from backstage.
 import vectors { vec2 }
 import extra/tui { Frame }
-import ./picture { Region }
+import ./picture { Ink, Region }
+import ./puzzle { Puzzle }
 import ./stage
 
 const region = Region {
@@ -10,6 +11,24 @@ const region = Region {
   height: F64(stage.screen_height),
 }
 
-pub fn draw(edit frame: Frame) {
-  picture.paint(edit frame, region, point => if stage.is_on_screen(point) { :lit } else { :dark })
+table ink_for(is_in_figure: Bool, is_in_shadow: Bool, is_selected: Bool) -> Ink {
+  false | false | _     => :lit
+  true  | false | _     => :uncovered
+  true  | true  | false => :covered
+  true  | true  | true  => :selected_covered
+  false | true  | false => :spill
+  false | true  | true  => :selected_spill
+}
+
+pub fn draw(edit frame: Frame, puzzle: Puzzle) {
+  figure = puzzle.figure.marks.map(mark => mark.shadow())
+  shadows = puzzle.props.map(prop => prop.shadow())
+  picture.paint(edit frame, region, point => {
+    if not stage.is_on_screen(point) { return :dark }
+    ink_for(
+      figure.any(shadow => shadow.covers(point)),
+      shadows.any(shadow => shadow.covers(point)),
+      shadows[puzzle.selected].covers(point),
+    )
+  })
 }

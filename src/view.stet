@@ -1,11 +1,70 @@
-// What the terminal shows, and what each key does.
+// What the terminal shows.
 import extra/term_ui as ui
-import extra/tui { Style }
+import extra/tui { Run, Style }
+import ./judge { Verdict }
+import ./keys
+import ./picture { Ink }
+import ./puzzle { Puzzle }
 import ./screen_picture
 
-pub fn show() {
-  ui.label("Shadow Theater", style: Style { bold: true })
-  ui.canvas((edit frame) => screen_picture.draw(edit frame))
-  if ui.is_pressed(:char('q'), help: "quit") { ui.quit() }
-  ui.key_help()
+const strong = Style { bold: true }
+const faint = Style { dim: true }
+
+pub fn show(edit puzzle: Puzzle) {
+  keys.handle(edit puzzle)
+  ui.row(gap: 2, () => {
+    ui.label("Shadow Theater: {puzzle.figure.title}", style: strong)
+    ui.label(advice(puzzle.verdict), align: :right, width: :fill)
+  })
+
+  ui.canvas((edit frame) => screen_picture.draw(edit frame, puzzle))
+  ui.styled_text(meters(puzzle.verdict), wraps: false, align: :center)
+  legend(keys.puzzle_legend)
+}
+
+fn advice(verdict: Verdict) -> Str {
+  if verdict.is_win() { return "Bravo!" }
+  if not verdict.is_close_in_area() { return "Cover the faint figure with shadow." }
+  if verdict.misses_a_part {
+    "Nearly! One part is still bare."
+  } else {
+    "Nearly! One part sticks out."
+  }
+}
+
+fn meters(verdict: Verdict) -> List<Run> {
+  meter(:uncovered, "uncovered", verdict.percent_of_figure(verdict.uncovered))
+    + meter(:spill, "spill", verdict.percent_of_figure(verdict.spilled))
+    + [Run { text: "goal: {judge.tolerance_percent}% each", style: faint }]
+}
+
+fn meter(ink: Ink, title: Str, percent: Int) -> List<Run> {
+  style = if percent <= judge.tolerance_percent {
+    Style { color: :green, bold: true }
+  } else {
+    strong
+  }
+
+  [
+    Run { text: "██", style: Style { color: ink.color } },
+    Run { text: " {title} " },
+    Run { text: "{percent}%".pad_end(5), style },
+  ]
+}
+
+// Lists keys on as many rows as they need, and keeps each one beside its meaning.
+fn legend(entries: [(Text, Text)]) {
+  ui.with_size(height: :fit, (columns, _) => {
+    var runs = List<Run>()
+    for (key, meaning) in entries {
+      entry = [Run { text: " {key} ", style: strong }, Run { text: "{meaning} ", style: faint }]
+      if not runs.is_empty() and tui.row_width(runs) + tui.row_width(entry) > columns {
+        ui.styled_text(replace(edit runs, []), wraps: false, align: :center)
+      }
+
+      runs += entry
+    }
+
+    ui.styled_text(runs, wraps: false, align: :center)
+  })
 }

@@ -1,8 +1,106 @@
 // A Session runs the view with no terminal.
+import extra/tui { Frame }
+import ./figures { Figure }
 import ./pixels { extent, pixels_of }
+import ./pose { Move, Pose }
+import ./prop { Prop }
+import ./solid { Solid }
 
-test "the lit screen keeps its shape in a wide terminal" {
-  var session = ui.Session.new((100, 22))
-  frame = session.render((edit provider) => with ui.View = edit provider { show() })
-  expect extent(pixels_of(frame, [:lit])) == (48, 40)
+const shadow_inks: List<Ink> = [:covered, :spill, :selected_covered, :selected_spill]
+
+table key_for(move: Move) -> Str {
+  :left         => "\x1b[D"
+  :right        => "\x1b[C"
+  :raise        => "\x1b[A"
+  :lower        => "\x1b[B"
+  :nearer       => "+"
+  :farther      => "-"
+  :turn_left    => "z"
+  :turn_right   => "x"
+  :swivel_left  => "c"
+  :swivel_right => "v"
+}
+
+type Player { puzzle: Puzzle, session: ui.Session }
+
+fn Player.new(figure: Figure, size: (Int, Int) = (80, 24)) -> Player {
+  Player { puzzle: Puzzle.new(figure), session: ui.Session.new(size) }
+}
+
+fn Player.press(edit self, typed: Str) -> Frame {
+  @session.send_keys(typed)
+  @session.render((edit provider) => with ui.View = edit provider { show(edit @puzzle) })
+}
+
+fn Player.walk(edit self, at: Size, to: Pose) -> Frame {
+  moves = pose.route(@puzzle.props[at].pose, to)
+  @press("{at + 1}" + moves.map(move => key_for(move)).join(""))
+}
+
+fn lone(solid: Solid, pose: Pose) -> Figure {
+  Figure { title: "The Sample", marks: [Prop { solid, pose }] }
+}
+
+test "each figure can be made with the keys" {
+  figure = figures.all[each(0..figures.all.size)]
+  var player = Player.new(figure)
+  expect not player.press("").text().contains("Bravo!")
+  for at, mark in figure.marks { _ = player.walk(at, mark.pose) }
+  expect player.press("").text().contains("Bravo!")
+}
+
+test "each key makes its move, and Shift makes a stride of it" {
+  var player = Player.new(figures.cottage)
+  start = player.puzzle.props[0].pose
+  move = each(Move.all)
+  _ = player.press("+" + key_for(move))
+  expect player.puzzle.props[0].pose == start.after(:nearer).after(move)
+  var strider = Player.new(figures.cottage)
+  _ = strider.press("\x1b[1;2C")
+  expect strider.puzzle.props[0].pose == Pose { ..start, across: start.across + 4 }
+}
+
+test "Tab, Shift-Tab and the digits select a prop" {
+  (typed, selected) = each(("\t", 1), ("\x1b[Z", 2), ("3", 2), ("29", 1))
+  var player = Player.new(figures.cottage)
+  _ = player.press(typed)
+  expect player.puzzle.selected == selected
+}
+
+test "a ball's shadow is round in a terminal of any shape" {
+  size = each((80, 24), (200, 30), (81, 61), (211, 57))
+  var player = Player.new(lone(:ball(16.0), Pose { across: 9, up: 0 }), size)
+  (width, height) = extent(pixels_of(player.walk(0, Pose { across: 0, up: 0 }), shadow_inks))
+  expect width >= 20 and (width - height).abs() <= 1
+}
+
+test "the colors and the meters agree on what's uncovered and what spills" {
+  // The tile's shadow is 20 by 20, and it's put 5 to the left of the figure.
+  var player = Player.new(lone(:block(16.0, 16.0, 0.01), Pose { across: 5, up: 0 }))
+  frame = player.walk(0, Pose { across: 0, up: 0 })
+  expect frame.text().contains("uncovered 25%") and frame.text().contains("spill 25%")
+  spill = pixels_of(frame, [:selected_spill])
+  uncovered = pixels_of(frame, [:uncovered])
+  expect (spill.size, pixels_of(frame, [:selected_covered]).size, uncovered.size) == (100, 300, 100)
+  expect spill[0].0 + 20 == uncovered[0].0
+}
+
+test "it says why a shadow that's close in area doesn't win" {
+  var player = Player.new(figures.fish)
+  for at in 0..3 { _ = player.walk(at, figures.fish.marks[at].pose) }
+  expect player.press("").text().contains("One part is still bare")
+}
+
+test "nothing changes while the player thinks" {
+  var player = Player.new(figures.rabbit)
+  before = player.press("+x").runs()
+  expect player.session.next_timeout() is none
+  player.session.advance(24h)
+  expect player.press("").runs() == before
+}
+
+test "the terminal's size doesn't change the verdict, however small it is" {
+  var player = Player.new(figures.cottage, (each(0, 1, 7, 40, 150), each(0, 1, 5, 50)))
+  for at, mark in figures.cottage.marks { _ = player.walk(at, mark.pose) }
+  expect player.puzzle.is_won()
 }
