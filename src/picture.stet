@@ -11,19 +11,31 @@ pub table Ink      | color: Color {
   spill            | :numbered(131)
   selected_covered | :numbered(55)
   selected_spill   | :numbered(202)
+  beam             | :numbered(94)
+  beam_shade       | :numbered(236)
+  screen_shade     | :numbered(97)
+  lamp             | :numbered(226)
+  prop_1           | :numbered(216)
+  prop_2           | :numbered(114)
+  prop_3           | :numbered(75)
+  prop_4           | :numbered(222)
+  prop_5           | :numbered(211)
+  prop_6           | :numbered(44)
+  prop_7           | :numbered(250)
+  selected_prop    | :numbered(141)
 }
 
 // The rectangle that a picture has to show, in the units of what it shows. Its y axis points up.
 pub data Region { center: Vec2<F64>, width: F64, height: F64 }
 
-fn Region.pixels_per_unit(self, frame: Frame) -> F64 {
-  min(F64(frame.columns) / @width, F64(frame.rows) * 2.0 / @height)
+pub fn Region.pixel_size(self, frame: Frame) -> F64 {
+  max(@width / F64(frame.columns), @height / F64(2 * frame.rows))
 }
 
 // Fills the frame with the largest picture of `region` that fits in it without being stretched.
 // Where the frame has room left over, `ink_at` is asked about points outside the region.
 pub fn paint(edit frame: Frame, region: Region, ink_at: fn(Vec2<F64>) -> Ink) {
-  pixel = 1.0 / region.pixels_per_unit(frame)
+  pixel = region.pixel_size(frame)
   for row in 0..frame.rows {
     y = region.center.y + F64(frame.rows - 2 * row - 1) * pixel
     for column in 0..frame.columns {

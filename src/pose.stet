@@ -24,6 +24,10 @@ pub data Pose {
   swivel: Swivel = 0,  // About the prop's own upright axis. Its right end goes toward the screen.
 }
 
+pub fn Pose.turn_degrees(self) -> Int { @turn * 360 / turn_steps }
+
+pub fn Pose.swivel_degrees(self) -> Int { @swivel * 360 / swivel_steps }
+
 pub type Move =
   | left
   | right

@@ -19,7 +19,7 @@ pub type Body { solid: Solid, pub readonly center: Vec3<F64>, axes: Mat3<F64> }
 pub fn Prop.body(self) -> Body {
   distance = (screen_distance - max_radius) / swell.powi(@pose.nearness)
   aim = vec3(F64(@pose.across), F64(@pose.up), screen_distance)
-  swivel = space.direction_from_degrees(F64(@pose.swivel * 360 / pose.swivel_steps))
+  swivel = space.direction_from_degrees(F64(@pose.swivel_degrees()))
   swiveled = Mat3 {
     x: vec3(swivel.x, 0.0, swivel.y),
     y: vec3(0.0, 1.0, 0.0),
@@ -30,7 +30,7 @@ pub fn Prop.body(self) -> Body {
   Body {
     solid: @solid,
     center: aim * (distance / screen_distance),
-    axes: turn_by(F64(@pose.turn * 360 / pose.turn_steps)).times(swiveled),
+    axes: turn_by(F64(@pose.turn_degrees())).times(swiveled),
   }
 }
 
@@ -40,9 +40,19 @@ fn turn_by(degrees: F64) -> Mat3<F64> {
 }
 
 // Returns how much of the way from `start` to `end` a ray goes before it meets the body.
-pub fn Body.first_hit(self, start: Vec3<F64>, end: Vec3<F64>) -> F64? {
+fn Body.first_hit(self, start: Vec3<F64>, end: Vec3<F64>) -> F64? {
   to_own = @axes.transpose()
   @solid.first_hit(Ray { from: to_own.apply(start - @center), toward: to_own.apply(end - start) })
+}
+
+// Whether the body is over or under this point of the floor, whose y is the stage's z.
+pub fn Body.is_over(self, point: Vec2<F64>) -> Bool {
+  radius = @solid.radius()
+  (point - @center.xz()).length() <= radius
+    and @first_hit(
+      vec3(point.x, @center.y + radius, point.y),
+      vec3(point.x, @center.y - radius, point.y),
+    ) is not none
 }
 
 // What a body keeps the lamp from reaching. It's all between the corners `low` and `high`, which

@@ -5,14 +5,15 @@ import ./pose { Move, Pose }
 import ./prop { Prop }
 import ./silhouette
 
-// Where the props wait at first, around the edge of the screen.
+// Where the props wait at first, around the edge of the screen. Those that are one above another
+// are at different distances, so that they can be told apart from overhead.
 const wings = [
   Pose { across: -16, up: 13 },
-  Pose { across: 11, up: -14 },
+  Pose { across: 11, up: -14, nearness: 1 },
   Pose { across: 16, up: 14 },
-  Pose { across: -17, up: -14 },
-  Pose { across: -18, up: 0 },
-  Pose { across: 18, up: 0 },
+  Pose { across: -17, up: -14, nearness: 2 },
+  Pose { across: -18, up: 0, nearness: 1 },
+  Pose { across: 18, up: 0, nearness: 2 },
   Pose { across: 0, up: 15 },
 ]
 

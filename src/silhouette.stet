@@ -23,3 +23,13 @@ pub fn cast_by(props: [Prop]) -> Silhouette {
   shadows = props.map(each => each.shadow())
   of(point => shadows.any(shadow => shadow.covers(point)))
 }
+
+// Returns the x of the shadow's left and right ends, or none if there's no shadow.
+pub fn ends(shadow: Silhouette) -> (F64, F64)? {
+  is_dark = List.filled_by(columns, x => shadow.chunks(columns).any(row => row[x]))
+  left = try is_dark.find_where(it => it)
+  right = try is_dark.find_last_where(it => it)
+  (x_of(left), x_of(right + 1))
+}
+
+fn x_of(column: Int) -> F64 { F64(column - columns / 2) / F64(samples_per_step) }

@@ -6,6 +6,8 @@ import ./keys
 import ./picture { Ink }
 import ./puzzle { Puzzle }
 import ./screen_picture
+import ./stage
+import ./stage_picture
 
 const strong = Style { bold: true }
 const faint = Style { dim: true }
@@ -17,9 +19,30 @@ pub fn show(edit puzzle: Puzzle) {
     ui.label(advice(puzzle.verdict), align: :right, width: :fill)
   })
 
-  ui.canvas((edit frame) => screen_picture.draw(edit frame, puzzle))
+  pictures(puzzle)
   ui.styled_text(meters(puzzle.verdict), wraps: false, align: :center)
   legend(keys.puzzle_legend)
+}
+
+// The stage is on the left and the screen on the right, both as large as they can be. At 80 by 24,
+// one step of a prop is one pixel of the screen.
+fn pictures(puzzle: Puzzle) {
+  ui.with_size(
+    (columns, rows) => ui.row(height: :fill, style: Style { background: Ink.dark.color }, () => {
+      screen_columns =
+        min(columns * 3 / 5, (2 * rows * stage.screen_width).ceil_div(stage.screen_height))
+      ui.spacer()
+      ui.canvas(
+        width: :fixed(screen_columns * 2 / 3),
+        (edit frame) => stage_picture.draw(edit frame, puzzle),
+      )
+      ui.canvas(
+        width: :fixed(screen_columns),
+        (edit frame) => screen_picture.draw(edit frame, puzzle),
+      )
+      ui.spacer()
+    })
+  )
 }
 
 fn advice(verdict: Verdict) -> Str {
