@@ -30,6 +30,7 @@ pub const puzzle_legend: List<(Text, Text)> = [
   ("z/x", "turn"),
   ("c/v", "swivel"),
   ("Shift-arrow", "stride"),
+  ("h", "place one for me"),
   ("q", "quit"),
 ]
 
@@ -51,5 +52,6 @@ pub fn handle(edit puzzle: Puzzle) {
     if ui.is_pressed(:char(letter)) { puzzle.move(move) }
   }
 
+  if ui.is_pressed(:char('h')) { puzzle.ask_for_help() }
   if ui.is_pressed(:char('q')) { ui.quit() }
 }

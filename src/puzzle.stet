@@ -4,6 +4,7 @@ import ./judge { Verdict }
 import ./pose { Move, Pose }
 import ./prop { Prop }
 import ./silhouette
+import ./stagehand
 
 // Where the props wait at first, around the edge of the screen. Those that are one above another
 // are at different distances, so that they can be told apart from overhead.
@@ -22,6 +23,7 @@ pub type Puzzle {
   pub readonly props: List<Prop>,
   pub readonly selected: Size = 0,
   pub readonly verdict: Verdict,
+  pub readonly times_helped: Size = 0,
 }
   // The player always has the very props that the figure is made of.
   claim @props.size == @figure.marks.size and @selected < @props.size
@@ -75,6 +77,23 @@ pub fn Puzzle.move(edit self, move: Move) {
   }
 
   if not @is_won() { @put_selected(@props[@selected].pose.after(move)) }
+}
+
+// Puts one prop on a mark, and selects it.
+pub fn Puzzle.ask_for_help(edit self) {
+  claim every at in 0..@props.size { at == @selected or @props[at].pose == (old @props)[at].pose }
+  claim if (old self).is_won() {
+    identical(self, old self)
+  } else {
+    @figure.marks.any(mark => mark.pose == @props[@selected].pose)
+  }
+
+  if @is_won() { return }
+  placing = stagehand.choose(@figure.marks, @props, @selected)
+    else panic("props that are all on marks have won")
+  @selected = placing.prop
+  @put_selected(@figure.marks[placing.mark].pose)
+  @times_helped += 1
 }
 
 fn Puzzle.put_selected(edit self, pose: Pose) {

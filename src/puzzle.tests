@@ -1,4 +1,4 @@
-type Step = select(Size) | move(Move)
+type Step = select(Size) | move(Move) | help
 type Steps = List<Step> where it.size <= 20
 type Level = Size where it < figures.all.size
 
@@ -8,6 +8,7 @@ fn after_steps(level: Level, steps: Steps) -> Puzzle {
     match step {
       :select(at) => puzzle.select(at % puzzle.props.size)
       :move(move) => puzzle.move(move)
+      :help => puzzle.ask_for_help()
     }
   }
 
@@ -44,7 +45,10 @@ test "a move changes only the selected prop" (level: Level, steps: Steps, move: 
   before = after_steps(level, steps)
   var puzzle = copy before, expected = copy before.props
   puzzle.move(move)
-  expected[before.selected].pose = before.props[before.selected].pose.after(move)
+  if not before.is_won() {
+    expected[before.selected].pose = before.props[before.selected].pose.after(move)
+  }
+
   expect puzzle.props == expected
 }
 
@@ -55,4 +59,30 @@ test "selecting goes around, and ignores a prop that isn't there" {
   expect puzzle.selected == 2
   puzzle.select_next()
   expect puzzle.selected == 0
+}
+
+type Spot = anywhere(Pose) | on_mark(u8)
+
+test "from any arrangement, help wins in at most one request for each prop" (
+  level: Level,
+  spots: [Spot; 7],
+  first: u8,
+) {
+  var puzzle = Puzzle.new(figures.all[level])
+  count = puzzle.props.size
+  for at in 0..count {
+    puzzle.select(at)
+    puzzle.put_selected(match spots[at] {
+      :anywhere(pose) => pose
+      :on_mark(mark) => puzzle.figure.marks[mark % count].pose
+    })
+  }
+
+  puzzle.select(first % count)
+  while not puzzle.is_won() {
+    before = copy puzzle.props
+    puzzle.ask_for_help()
+    expect puzzle.figure.marks.has(puzzle.props[puzzle.selected])
+    expect puzzle.props != before and puzzle.times_helped <= count
+  }
 }

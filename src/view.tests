@@ -104,3 +104,10 @@ test "the terminal's size doesn't change the verdict, however small it is" {
   for at, mark in figures.cottage.marks { _ = player.walk(at, mark.pose) }
   expect player.puzzle.is_won()
 }
+
+test "h places the selected prop, and leaves the others" {
+  var player = Player.new(figures.cottage)
+  start = copy player.puzzle.props
+  _ = player.press("2h")
+  expect player.puzzle.props == [start[0], figures.cottage.marks[1], start[2]]
+}
