@@ -3,6 +3,7 @@ import extra/term_ui as ui
 import extra/tui { Key }
 import ./pose { Move }
 import ./puzzle { Puzzle }
+import ./show { Show }
 
 // With Shift, an arrow moves a prop this many steps.
 const stride = 4
@@ -31,10 +32,32 @@ pub const puzzle_legend: List<(Text, Text)> = [
   ("c/v", "swivel"),
   ("Shift-arrow", "stride"),
   ("h", "place one for me"),
+  ("r", "restart"),
+  ("n/p", "figure"),
   ("q", "quit"),
 ]
 
-pub fn handle(edit puzzle: Puzzle) {
+pub const won_legend: List<(Text, Text)> = [
+  ("Enter", "go on"),
+  ("r", "play it again"),
+  ("n/p", "figure"),
+  ("q", "quit"),
+]
+
+pub fn handle(edit show: Show) {
+  if show.puzzle().is_won() {
+    if ui.is_pressed(:enter) { show.go_on() }
+  } else {
+    show.edit_puzzle((edit puzzle) => handle_props(edit puzzle))
+  }
+
+  if ui.is_pressed(:char('r')) { show.restart_figure() }
+  if ui.is_pressed(:char('n')) { show.next_figure() }
+  if ui.is_pressed(:char('p')) { show.previous_figure() }
+  if ui.is_pressed(:char('q')) { ui.quit() }
+}
+
+fn handle_props(edit puzzle: Puzzle) {
   if ui.is_pressed(:tab) { puzzle.select_next() }
   if ui.is_pressed(:tab, mods: :shift) { puzzle.select_previous() }
   for at, digit in "123456789".char_list() {
@@ -53,5 +76,4 @@ pub fn handle(edit puzzle: Puzzle) {
   }
 
   if ui.is_pressed(:char('h')) { puzzle.ask_for_help() }
-  if ui.is_pressed(:char('q')) { ui.quit() }
 }

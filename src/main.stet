@@ -7,7 +7,7 @@ import screen_io { ScreenIo }
 import terminal
 import extra/term_ui as ui
 import ./figures
-import ./puzzle { Puzzle }
+import ./show { Show }
 import ./view
 
 // Slide and turn props between a lamp and a screen until their shadow matches a figure.
@@ -18,10 +18,10 @@ const time_to_stop = 5s
 
 // Takes over the terminal, runs the view until it ends, and then puts the terminal back.
 fn run_on_screen() -> ui.Ending {
-  var state = Puzzle.new(figures.cottage)
+  var state = Show.new(figures.all)
   (ending, received) = terminal.full_screen(time_to_stop, screen => with ScreenIo = screen.io() {
     ui.run(edit state, (edit draft, edit provider) => with ui.View = edit provider {
-      view.show(edit draft)
+      view.draw(edit draft)
     })
   })
 

@@ -6,22 +6,31 @@ import ./keys
 import ./picture { Ink }
 import ./puzzle { Puzzle }
 import ./screen_picture
+import ./show { Show }
 import ./stage
 import ./stage_picture
 
 const strong = Style { bold: true }
 const faint = Style { dim: true }
 
-pub fn show(edit puzzle: Puzzle) {
-  keys.handle(edit puzzle)
-  ui.row(gap: 2, () => {
-    ui.label("Shadow Theater: {puzzle.figure.title}", style: strong)
-    ui.label(advice(puzzle.verdict), align: :right, width: :fill)
+pub fn draw(edit show: Show) {
+  keys.handle(edit show)
+  puzzle = show.puzzle()
+  ui.row(gap: 2, padding: (1, 0), () => {
+    ui.label(progress(show), style: Style { color: :yellow })
+    ui.label(puzzle.figure.title, style: strong)
+    ui.label(advice(show), align: :right, width: :fill)
   })
 
   pictures(puzzle)
   ui.styled_text(meters(puzzle.verdict), wraps: false, align: :center)
-  legend(keys.puzzle_legend)
+  legend(if puzzle.is_won() { keys.won_legend } else { keys.puzzle_legend })
+}
+
+// A star for each figure, which is filled once it's made.
+fn progress(show: Show) -> Text {
+  stars = show.puzzles.map(puzzle => if puzzle.is_won() { "★" } else { "☆" })
+  "{stars.join("")}  {show.current + 1}/{show.puzzles.size}"
 }
 
 // The stage is on the left and the screen on the right, both as large as they can be. At 80 by 24,
@@ -45,7 +54,9 @@ fn pictures(puzzle: Puzzle) {
   )
 }
 
-fn advice(verdict: Verdict) -> Str {
+fn advice(show: Show) -> Str {
+  verdict = show.puzzle().verdict
+  if show.is_complete() { return "Bravo! That's the whole show." }
   if verdict.is_win() { return "Bravo!" }
   if not verdict.is_close_in_area() { return "Cover the faint figure with shadow." }
   if verdict.misses_a_part {

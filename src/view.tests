@@ -21,19 +21,19 @@ table key_for(move: Move) -> Str {
   :swivel_right => "v"
 }
 
-type Player { puzzle: Puzzle, session: ui.Session }
+type Player { show: Show, session: ui.Session }
 
 fn Player.new(figure: Figure, size: (Int, Int) = (80, 24)) -> Player {
-  Player { puzzle: Puzzle.new(figure), session: ui.Session.new(size) }
+  Player { show: Show.new([figure]), session: ui.Session.new(size) }
 }
 
 fn Player.press(edit self, typed: Str) -> Frame {
   @session.send_keys(typed)
-  @session.render((edit provider) => with ui.View = edit provider { show(edit @puzzle) })
+  @session.render((edit provider) => with ui.View = edit provider { draw(edit @show) })
 }
 
 fn Player.walk(edit self, at: Size, to: Pose) -> Frame {
-  moves = pose.route(@puzzle.props[at].pose, to)
+  moves = pose.route(@show.puzzle().props[at].pose, to)
   @press("{at + 1}" + moves.map(move => key_for(move)).join(""))
 }
 
@@ -51,20 +51,20 @@ test "each figure can be made with the keys" {
 
 test "each key makes its move, and Shift makes a stride of it" {
   var player = Player.new(figures.cottage)
-  start = player.puzzle.props[0].pose
+  start = player.show.puzzle().props[0].pose
   move = each(Move.all)
   _ = player.press("+" + key_for(move))
-  expect player.puzzle.props[0].pose == start.after(:nearer).after(move)
+  expect player.show.puzzle().props[0].pose == start.after(:nearer).after(move)
   var strider = Player.new(figures.cottage)
   _ = strider.press("\x1b[1;2C")
-  expect strider.puzzle.props[0].pose == Pose { ..start, across: start.across + 4 }
+  expect strider.show.puzzle().props[0].pose == Pose { ..start, across: start.across + 4 }
 }
 
 test "Tab, Shift-Tab and the digits select a prop" {
   (typed, selected) = each(("\t", 1), ("\x1b[Z", 2), ("3", 2), ("29", 1))
   var player = Player.new(figures.cottage)
   _ = player.press(typed)
-  expect player.puzzle.selected == selected
+  expect player.show.puzzle().selected == selected
 }
 
 test "a ball's shadow is round in a terminal of any shape" {
@@ -102,12 +102,28 @@ test "nothing changes while the player thinks" {
 test "the terminal's size doesn't change the verdict, however small it is" {
   var player = Player.new(figures.cottage, (each(0, 1, 7, 40, 150), each(0, 1, 5, 50)))
   for at, mark in figures.cottage.marks { _ = player.walk(at, mark.pose) }
-  expect player.puzzle.is_won()
+  expect player.show.puzzle().is_won()
 }
 
 test "h places the selected prop, and leaves the others" {
   var player = Player.new(figures.cottage)
-  start = copy player.puzzle.props
+  start = copy player.show.puzzle().props
   _ = player.press("2h")
-  expect player.puzzle.props == [start[0], figures.cottage.marks[1], start[2]]
+  expect player.show.puzzle().props == [start[0], figures.cottage.marks[1], start[2]]
+}
+
+test "Enter goes on only after a win, until the whole show is done" {
+  var player = Player { show: Show.new(figures.all), session: ui.Session.new((80, 24)) }
+  expect player.press("\r").text().contains("☆☆☆☆☆☆  1/6  The Cottage")
+  expect player.press("hhh\r").text().contains("★☆☆☆☆☆  2/6  The Fish")
+  text = player.press("hhhhhhh\r".repeat(5)).text()
+  expect text.contains("★★★★★★") and text.contains("That's the whole show.")
+}
+
+test "n and p look through the figures, and r starts one again" {
+  var player = Player { show: Show.new(figures.all), session: ui.Session.new((80, 24)) }
+  start = player.press("").runs()
+  expect player.press("hnnn").text().contains("The Rabbit")
+  expect player.press("ppp").runs() != start
+  expect player.press("r").runs() == start
 }

@@ -1,0 +1,31 @@
+// The whole evening: every figure, and which of them is on the stage.
+import ./figures { Figure }
+import ./puzzle { Puzzle }
+
+// Each figure keeps its arrangement while another is on the stage.
+pub type Show { pub readonly puzzles: List<Puzzle>, pub readonly current: Size = 0 }
+  claim @current < @puzzles.size
+
+pub fn Show.new(bill: [Figure]) -> Show {
+  require not bill.is_empty()
+
+  Show { puzzles: bill.map(figure => Puzzle.new(figure)) }
+}
+
+pub fn Show.puzzle(self) -> read Puzzle { @puzzles[@current] }
+
+pub fn Show.edit_puzzle(edit self, change: fn(edit Puzzle)) { change(edit @puzzles[@current]) }
+
+pub fn Show.is_complete(self) -> Bool { @puzzles.all(each => each.is_won()) }
+
+pub fn Show.restart_figure(edit self) { @puzzles[@current] = Puzzle.new(@puzzle().figure) }
+
+pub fn Show.next_figure(edit self) { @current = (@current + 1) % @puzzles.size }
+
+pub fn Show.previous_figure(edit self) { @current = (@current - 1).floor_mod(@puzzles.size) }
+
+// Goes on to the next figure that hasn't been made, or just the next one if they all have.
+pub fn Show.go_on(edit self) {
+  @next_figure()
+  while @puzzle().is_won() and not @is_complete() { @next_figure() }
+}
