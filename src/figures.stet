@@ -3,9 +3,13 @@ import ./pose { Pose }
 import ./prop { Prop }
 import ./solid { Solid }
 
+// What a figure does at its curtain call.
+pub type Flourish = bow | hop | rock
+
 // A figure is the shadow that its props cast from their `marks`, so there's always a way to make
 // it.
-pub data Figure { title: Text, marks: List<Prop> } where not marks.is_empty()
+pub data Figure { title: Text, marks: List<Prop>, flourish: Flourish = :bow }
+  where not marks.is_empty()
 
 // Two props of one figure that have the same solid can stand in for each other.
 const cat_ear: Solid = :wedge(5.0, 5.2, 1.5, 0.0)
@@ -15,6 +19,7 @@ const hull_end: Solid = :wedge(4.8, 3.0, 1.2, -1.0)
 
 pub const cottage = Figure {
   title: "The Cottage",
+  flourish: :hop,
   marks: [
     mark(:block(11.5, 7.5, 5.0), Pose { across: 0, up: -8, nearness: 4 }),
     mark(:wedge(21.0, 8.6, 3.0, 0.0), Pose { across: 0, up: 3, nearness: 2 }),
@@ -24,6 +29,7 @@ pub const cottage = Figure {
 
 pub const fish = Figure {
   title: "The Fish",
+  flourish: :rock,
   marks: [
     mark(:egg(14.0, 8.0), Pose { across: 2, up: -2, nearness: 5 }),
     mark(:wedge(11.0, 8.0, 2.0, 0.0), Pose { across: -16, up: -2, nearness: 3, turn: 18 }),
@@ -46,14 +52,15 @@ pub const cat = Figure {
 
 pub const rabbit = Figure {
   title: "The Rabbit",
+  flourish: :hop,
   marks: [
-    mark(:ball(9.0), Pose { across: -4, up: -8, nearness: 6 }),
+    mark(:ball(9.0), Pose { across: -3, up: -8, nearness: 6 }),
     mark(:egg(7.6, 5.0), Pose { across: 10, up: 1, nearness: 4, turn: 22 }),
     mark(rabbit_ear, Pose { across: 2, up: 9, nearness: 3, turn: 9 }),
     mark(rabbit_ear, Pose { across: 8, up: 11, nearness: 3, turn: 6 }),
-    mark(:ball(5.4), Pose { across: -16, up: -11 }),
-    mark(:wedge(5.5, 7.5, 2.0, 0.0), Pose { across: 6, up: -6, nearness: 5, turn: 12 }),
-    mark(:rod(12.0, 2.0), Pose { across: 3, up: -16, nearness: 2 }),
+    mark(:ball(5.4), Pose { across: -15, up: -11 }),
+    mark(:wedge(6.5, 8.5, 2.0, 0.0), Pose { across: 6, up: -5, nearness: 5, turn: 12 }),
+    mark(:rod(12.0, 2.0), Pose { across: 4, up: -16, nearness: 2 }),
   ],
 }
 
@@ -72,6 +79,7 @@ pub const teapot = Figure {
 
 pub const ship = Figure {
   title: "The Sailing Ship",
+  flourish: :rock,
   marks: [
     mark(:block(12.0, 2.8, 2.0), Pose { across: 0, up: -14, nearness: 5 }),
     mark(hull_end, Pose { across: -14, up: -13, nearness: 4, turn: 12 }),

@@ -23,6 +23,12 @@ pub table Ink      | color: Color {
   prop_6           | :numbered(44)
   prop_7           | :numbered(250)
   selected_prop    | :numbered(141)
+  boards           | :numbered(233)
+  curtain          | :numbered(124)
+  curtain_fold     | :numbered(88)
+  trim             | :numbered(220)
+  stem             | :numbered(34)
+  rose             | :numbered(205)
 }
 
 // The rectangle that a picture has to show, in the units of what it shows. Its y axis points up.

@@ -39,6 +39,16 @@ fn turn_by(degrees: F64) -> Mat3<F64> {
   Mat3 { x: Vec3.of(turn, 0.0), y: Vec3.of(turn.perpendicular(), 0.0), z: vec3(0.0, 0.0, 1.0) }
 }
 
+// Turns the body counterclockwise about the line from the lamp to a point of the screen, and raises
+// it so that its shadow rises by `lift`. Bodies that are rocked alike keep their figure together.
+pub fn Body.rocked(self, about: Vec2<F64>, degrees: F64, lift: F64) -> Body {
+  scale = @center.z / screen_distance
+  pivot = Vec3.of(about * scale, @center.z)
+  turn = turn_by(degrees)
+  center = pivot + turn.apply(@center - pivot) + vec3(0.0, lift * scale, 0.0)
+  Body { solid: @solid, center, axes: turn.times(@axes) }
+}
+
 // Returns how much of the way from `start` to `end` a ray goes before it meets the body.
 fn Body.first_hit(self, start: Vec3<F64>, end: Vec3<F64>) -> F64? {
   to_own = @axes.transpose()

@@ -3,7 +3,11 @@ import ./figures { Figure }
 import ./puzzle { Puzzle }
 
 // Each figure keeps its arrangement while another is on the stage.
-pub type Show { pub readonly puzzles: List<Puzzle>, pub readonly current: Size = 0 }
+pub type Show {
+  pub readonly puzzles: List<Puzzle>,
+  pub readonly current: Size = 0,
+  pub readonly applause: Duration = 0s,  // How far this figure's curtain call has got.
+}
   claim @current < @puzzles.size
 
 pub fn Show.new(bill: [Figure]) -> Show {
@@ -18,11 +22,21 @@ pub fn Show.edit_puzzle(edit self, change: fn(edit Puzzle)) { change(edit @puzzl
 
 pub fn Show.is_complete(self) -> Bool { @puzzles.all(each => each.is_won()) }
 
-pub fn Show.restart_figure(edit self) { @puzzles[@current] = Puzzle.new(@puzzle().figure) }
+pub fn Show.applaud(edit self, time: Duration) { @applause += time }
 
-pub fn Show.next_figure(edit self) { @current = (@current + 1) % @puzzles.size }
+pub fn Show.restart_figure(edit self) {
+  @puzzles[@current] = Puzzle.new(@puzzle().figure)
+  @applause = 0s
+}
 
-pub fn Show.previous_figure(edit self) { @current = (@current - 1).floor_mod(@puzzles.size) }
+pub fn Show.next_figure(edit self) { @skip(1) }
+
+pub fn Show.previous_figure(edit self) { @skip(-1) }
+
+fn Show.skip(edit self, figures_ahead: Int) {
+  @current = (@current + figures_ahead).floor_mod(@puzzles.size)
+  @applause = 0s
+}
 
 // Goes on to the next figure that hasn't been made, or just the next one if they all have.
 pub fn Show.go_on(edit self) {

@@ -1,6 +1,7 @@
 // What the terminal shows.
 import extra/term_ui as ui
 import extra/tui { Run, Style }
+import ./curtain_call
 import ./judge { Verdict }
 import ./keys
 import ./picture { Ink }
@@ -10,11 +11,16 @@ import ./show { Show }
 import ./stage
 import ./stage_picture
 
+const beat = 50ms
 const strong = Style { bold: true }
 const faint = Style { dim: true }
 
 pub fn draw(edit show: Show) {
   keys.handle(edit show)
+  if show.puzzle().is_won() and show.applause < curtain_call.ends and ui.every("applause", beat) {
+    show.applaud(beat)
+  }
+
   puzzle = show.puzzle()
   ui.row(gap: 2, padding: (1, 0), () => {
     ui.label(progress(show), style: Style { color: :yellow })
@@ -22,9 +28,15 @@ pub fn draw(edit show: Show) {
     ui.label(advice(show), align: :right, width: :fill)
   })
 
-  pictures(puzzle)
-  ui.styled_text(meters(puzzle.verdict), wraps: false, align: :center)
-  legend(if puzzle.is_won() { keys.won_legend } else { keys.puzzle_legend })
+  if show.applause < curtain_call.starts {
+    pictures(puzzle)
+    ui.styled_text(meters(puzzle.verdict), wraps: false, align: :center)
+    legend(keys.puzzle_legend)
+  } else {
+    ui.canvas((edit frame) => curtain_call.draw(edit frame, puzzle, show.applause))
+    ui.label(credit(puzzle), style: strong, align: :center)
+    legend(keys.won_legend)
+  }
 }
 
 // A star for each figure, which is filled once it's made.
@@ -64,6 +76,11 @@ fn advice(show: Show) -> Str {
   } else {
     "Nearly! One part sticks out."
   }
+}
+
+fn credit(puzzle: Puzzle) -> Text {
+  if puzzle.times_helped == 0 { return "{puzzle.figure.title}, all your own work" }
+  "{puzzle.figure.title}, with {puzzle.times_helped.with_noun("helping hand", "helping hands")}"
 }
 
 fn meters(verdict: Verdict) -> List<Run> {

@@ -127,3 +127,21 @@ test "n and p look through the figures, and r starts one again" {
   expect player.press("ppp").runs() != start
   expect player.press("r").runs() == start
 }
+
+test "a win brings a curtain call, which ends and waits for the player" {
+  var player = Player.new(figures.cottage)
+  _ = player.walk(0, figures.cottage.marks[0].pose)
+  expect pixels_of(player.press("hh"), [:curtain]).is_empty()
+  var time = 0s
+  while player.session.next_timeout() is some(wait) {
+    player.session.advance(wait)
+    time += wait
+    _ = player.press("")
+    expect time <= 7s
+  }
+
+  frame = player.press("")
+  expect not pixels_of(frame, [:curtain]).is_empty() and frame.text().contains("Encore!")
+  expect frame.text().contains("The Cottage, with 2 helping hands")
+  expect pixels_of(player.press("r"), [:curtain]).is_empty()
+}
