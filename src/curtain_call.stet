@@ -4,7 +4,7 @@ import math { pi }
 import vectors { Vec2, vec2 }
 import extra/tui { Frame, Style }
 import ./figures { Flourish }
-import ./picture { Ink, Region }
+import ./picture { Ink, Medium, Region }
 import ./puzzle { Puzzle }
 import ./stage
 
@@ -27,13 +27,13 @@ const shouts: List<(F64, Int, Int, Text)> = [
   (4.4, 1, 20, "Bravo!"),
 ]
 
-pub fn draw(edit frame: Frame, puzzle: Puzzle, time: Duration) {
+pub fn draw(edit frame: Frame, medium: Medium, puzzle: Puzzle, time: Duration) {
   seconds = time.float_seconds()
   opening = F64(stage.screen_width) / 2.0 * eased(progress(seconds, 1.1, 2.4))
   (degrees, lift) = posture(puzzle.figure.flourish, progress(seconds, 2.6, 6.2))
   shadows = puzzle.props.map(prop => prop.body().rocked(vec2(0.0, -12.0), degrees, lift).shadow())
   roses = List.filled_by(rose_count, index => rose_at(index, seconds)).filter_map(rose => rose)
-  picture.paint(edit frame, region, point => {
+  picture.paint(edit frame, medium, region, point => {
     if roses.any(rose => (point - rose).length() < 1.2) { return :rose }
     if roses.any(rose => is_on_stem(point - rose)) { return :stem }
     if drapery(point, opening) is some(ink) { return ink }

@@ -9,7 +9,7 @@ fn won(figure: Figure) -> Puzzle {
 
 fn seen(puzzle: Puzzle, time: Duration, ink: Ink) -> List<(Int, Int)> {
   var frame = Frame.new((80, 21))
-  draw(edit frame, puzzle, time)
+  draw(edit frame, :colors, puzzle, time)
   pixels_of(frame, [ink])
 }
 

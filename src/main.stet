@@ -7,6 +7,7 @@ import screen_io { ScreenIo }
 import terminal
 import extra/term_ui as ui
 import ./figures
+import ./picture { Medium }
 import ./show { Show }
 import ./view
 
@@ -18,10 +19,11 @@ const time_to_stop = 5s
 
 // Takes over the terminal, runs the view until it ends, and then puts the terminal back.
 fn run_on_screen() -> ui.Ending {
+  medium = Medium.of(terminal.palette(:output))
   var state = Show.new(figures.all)
   (ending, received) = terminal.full_screen(time_to_stop, screen => with ScreenIo = screen.io() {
     ui.run(edit state, (edit draft, edit provider) => with ui.View = edit provider {
-      view.draw(edit draft)
+      view.draw(edit draft, medium)
     })
   })
 

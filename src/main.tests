@@ -35,3 +35,10 @@ test "it says so if there's no terminal" {
   Terminal.attached = false
   expect main() == 1 and Log.lines.any(line => line.contains("can't use the terminal"))
 }
+
+test "with NO_COLOR, the figure and the spill are told apart by glyphs" {
+  run_as_written()
+  Env.vars["NO_COLOR"] = "1"
+  Stdin.after(1s, "q")
+  expect main() == 0 and Stdout.out.contains("░░░░") and Stdout.out.contains("xxxx")
+}

@@ -1,7 +1,7 @@
 // The lit screen, as it's seen from backstage.
 import vectors { vec2 }
 import extra/tui { Frame }
-import ./picture { Ink, Region }
+import ./picture { Ink, Medium, Region }
 import ./puzzle { Puzzle }
 import ./stage
 
@@ -20,10 +20,10 @@ table ink_for(is_in_figure: Bool, is_in_shadow: Bool, is_selected: Bool) -> Ink 
   false | true  | true  => :selected_spill
 }
 
-pub fn draw(edit frame: Frame, puzzle: Puzzle) {
+pub fn draw(edit frame: Frame, medium: Medium, puzzle: Puzzle) {
   figure = puzzle.figure.marks.map(mark => mark.shadow())
   shadows = puzzle.props.map(prop => prop.shadow())
-  picture.paint(edit frame, region, point => {
+  picture.paint(edit frame, medium, region, point => {
     if not stage.is_on_screen(point) { return :dark }
     ink_for(
       figure.any(shadow => shadow.covers(point)),

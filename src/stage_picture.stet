@@ -2,7 +2,7 @@
 // here is its distance from the lamp.
 import vectors { Vec2, vec2 }
 import extra/tui { Frame, Style }
-import ./picture { Ink, Region }
+import ./picture { Ink, Medium, Region }
 import ./pose
 import ./prop { Body }
 import ./puzzle { Puzzle }
@@ -14,7 +14,7 @@ const lamp_radius = 2.4
 const screen_thickness = 2.0
 const prop_inks: List<Ink> = [:prop_1, :prop_2, :prop_3, :prop_4, :prop_5, :prop_6, :prop_7]
 
-pub fn draw(edit frame: Frame, puzzle: Puzzle) {
+pub fn draw(edit frame: Frame, medium: Medium, puzzle: Puzzle) {
   pixel = region.pixel_size(frame)
   selected = puzzle.props[puzzle.selected]
   shadow_ends = silhouette.ends(silhouette.cast_by([selected]))
@@ -24,7 +24,7 @@ pub fn draw(edit frame: Frame, puzzle: Puzzle) {
   var layers =
     List.filled_by(puzzle.props.size, at => (puzzle.props[at].body(), ink_of(puzzle, at)))
   layers.sort_by(((body, ink)) => (ink != :selected_prop, -body.center.y))
-  picture.paint(edit frame, region, point => {
+  picture.paint(edit frame, medium, region, point => {
     if layers.first_where(((body, _)) => is_in_pixel(body, point, pixel)) is some((_, ink)) {
       return ink
     }

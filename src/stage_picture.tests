@@ -10,7 +10,7 @@ fn drawn(solid: Solid, at: Pose) -> Frame {
   var puzzle = Puzzle.new(Figure { title: "", marks: [unreachable] }), frame = Frame.new((32, 20))
   for move in pose.route(puzzle.props[0].pose, at) { puzzle.move(move) }
   expect puzzle.props[0].pose == at
-  draw(edit frame, puzzle)
+  draw(edit frame, :colors, puzzle)
   frame
 }
 

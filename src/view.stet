@@ -4,7 +4,7 @@ import extra/tui { Run, Style }
 import ./curtain_call
 import ./judge { Verdict }
 import ./keys
-import ./picture { Ink }
+import ./picture { Ink, Medium }
 import ./puzzle { Puzzle }
 import ./screen_picture
 import ./show { Show }
@@ -15,7 +15,7 @@ const beat = 50ms
 const strong = Style { bold: true }
 const faint = Style { dim: true }
 
-pub fn draw(edit show: Show) {
+pub fn draw(edit show: Show, medium: Medium) {
   keys.handle(edit show)
   if show.puzzle().is_won() and show.applause < curtain_call.ends and ui.every("applause", beat) {
     show.applaud(beat)
@@ -29,11 +29,11 @@ pub fn draw(edit show: Show) {
   })
 
   if show.applause < curtain_call.starts {
-    pictures(puzzle)
-    ui.styled_text(meters(puzzle.verdict), wraps: false, align: :center)
+    pictures(medium, puzzle)
+    ui.styled_text(meters(medium, puzzle.verdict), wraps: false, align: :center)
     legend(keys.puzzle_legend)
   } else {
-    ui.canvas((edit frame) => curtain_call.draw(edit frame, puzzle, show.applause))
+    ui.canvas((edit frame) => curtain_call.draw(edit frame, medium, puzzle, show.applause))
     ui.label(credit(puzzle), style: strong, align: :center)
     legend(keys.won_legend)
   }
@@ -47,7 +47,7 @@ fn progress(show: Show) -> Text {
 
 // The stage is on the left and the screen on the right, both as large as they can be. At 80 by 24,
 // one step of a prop is one pixel of the screen.
-fn pictures(puzzle: Puzzle) {
+fn pictures(medium: Medium, puzzle: Puzzle) {
   ui.with_size(
     (columns, rows) => ui.row(height: :fill, style: Style { background: Ink.dark.color }, () => {
       screen_columns =
@@ -55,11 +55,11 @@ fn pictures(puzzle: Puzzle) {
       ui.spacer()
       ui.canvas(
         width: :fixed(screen_columns * 2 / 3),
-        (edit frame) => stage_picture.draw(edit frame, puzzle),
+        (edit frame) => stage_picture.draw(edit frame, medium, puzzle),
       )
       ui.canvas(
         width: :fixed(screen_columns),
-        (edit frame) => screen_picture.draw(edit frame, puzzle),
+        (edit frame) => screen_picture.draw(edit frame, medium, puzzle),
       )
       ui.spacer()
     })
@@ -83,13 +83,14 @@ fn credit(puzzle: Puzzle) -> Text {
   "{puzzle.figure.title}, with {puzzle.times_helped.with_noun("helping hand", "helping hands")}"
 }
 
-fn meters(verdict: Verdict) -> List<Run> {
-  meter(:uncovered, "uncovered", verdict.percent_of_figure(verdict.uncovered))
-    + meter(:spill, "spill", verdict.percent_of_figure(verdict.spilled))
+fn meters(medium: Medium, verdict: Verdict) -> List<Run> {
+  meter(medium, :uncovered, "uncovered", verdict.percent_of_figure(verdict.uncovered))
+    + meter(medium, :spill, "spill", verdict.percent_of_figure(verdict.spilled))
     + [Run { text: "goal: {judge.tolerance_percent}% each", style: faint }]
 }
 
-fn meter(ink: Ink, title: Str, percent: Int) -> List<Run> {
+fn meter(medium: Medium, ink: Ink, title: Str, percent: Int) -> List<Run> {
+  swatch = if medium is :glyphs { ink.glyph } else { "█" }
   style = if percent <= judge.tolerance_percent {
     Style { color: :green, bold: true }
   } else {
@@ -97,7 +98,7 @@ fn meter(ink: Ink, title: Str, percent: Int) -> List<Run> {
   }
 
   [
-    Run { text: "██", style: Style { color: ink.color } },
+    Run { text: swatch.repeat(2), style: Style { color: ink.color } },
     Run { text: " {title} " },
     Run { text: "{percent}%".pad_end(5), style },
   ]

@@ -29,7 +29,7 @@ fn Player.new(figure: Figure, size: (Int, Int) = (80, 24)) -> Player {
 
 fn Player.press(edit self, typed: Str) -> Frame {
   @session.send_keys(typed)
-  @session.render((edit provider) => with ui.View = edit provider { draw(edit @show) })
+  @session.render((edit provider) => with ui.View = edit provider { draw(edit @show, :colors) })
 }
 
 fn Player.walk(edit self, at: Size, to: Pose) -> Frame {
