@@ -145,3 +145,18 @@ test "a win brings a curtain call, which ends and waits for the player" {
   expect frame.text().contains("The Cottage, with 2 helping hands")
   expect pixels_of(player.press("r"), [:curtain]).is_empty()
 }
+
+type Choices = List<u8> where it.size <= 40
+
+test "whatever keys are pressed, the figure can still be made with the keys" (choices: Choices) {
+  var player = Player { show: Show.new(figures.all), session: ui.Session.new((30, 12)) }
+  _ = player.press("")
+  for choice in choices {
+    events = player.session.active_events().filter(event => event != :key(:char('q'), :plain))
+    player.session.send_event(events[choice % events.size])
+    _ = player.press("")
+  }
+
+  for at, mark in copy player.show.puzzle().figure.marks { _ = player.walk(at, mark.pose) }
+  expect player.show.puzzle().is_won()
+}

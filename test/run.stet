@@ -1,6 +1,5 @@
-// Types into the built program, PROGRAM, on a terminal of its own, and checks what it draws.
-//
-// Keep this to starting, a key or two and quitting. Test whole screens with a ui.Session.
+// Plays the built program, PROGRAM, on a terminal of its own: the first figure by hand, and the
+// rest with help. It does that on an ordinary terminal and on a very large one.
 import exec
 import net
 import settings
@@ -15,20 +14,38 @@ fn wait_for(terminal: net.Conn, edit screen: tui.Pane, text: Str) {
   }
 }
 
+const right = "\x1b[C"
+const down = "\x1b[B"
+const left = "\x1b[D"
+const up = "\x1b[A"
+
 fn main() {
+  play(80, 24)
+  play(400, 110)
+}
+
+fn play(columns: tui.Dimension, rows: tui.Dimension) {
   program = settings.program("PROGRAM") else panic("PROGRAM isn't set")
   options = exec.Start {
     input: :terminal,
     output: :terminal,
-    rows: 24,
-    columns: 80,
+    rows,
+    columns,
     input_permit: exec.any_input(),
   }
 
   :started(child) = exec.start(program, options) else panic("it didn't start")
   terminal = Exec.stream(child, :input) else panic("it has no terminal")
-  var screen = tui.Pane.new(80, 24, 0)
+  var screen = tui.Pane.new(columns, rows, 0)
   wait_for(terminal, edit screen, "The Cottage")
+  walls = "1" + right.repeat(16) + down.repeat(21) + "++++"
+  roof = "2" + left.repeat(11) + up.repeat(17) + "+"
+  chimney = "3zzzzzz+" + left.repeat(8) + down.repeat(7)
+  terminal.add((walls + roof + chimney).bytes)
+  wait_for(terminal, edit screen, "The Cottage, all your own work")
+
+  terminal.add("\rhhhhhhh".repeat(5).bytes)
+  wait_for(terminal, edit screen, "That's the whole show.")
   terminal.add("q".bytes)
 
   // Read to the end, since it can't end while the terminal's buffer is full.
