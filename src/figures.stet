@@ -3,13 +3,16 @@ import ./pose { Pose }
 import ./prop { Prop }
 import ./solid { Solid }
 
+// The wings have this many places, and the overhead view has this many colors.
+pub const max_props = 7
+
 // What a figure does at its curtain call.
 pub type Flourish = bow | hop | rock
 
 // A figure is the shadow that its props cast from their `marks`, so there's always a way to make
 // it.
 pub data Figure { title: Text, marks: List<Prop>, flourish: Flourish = :bow }
-  where not marks.is_empty()
+  where 1 <= marks.size <= max_props
 
 // Two props of one figure that have the same solid can stand in for each other.
 const cat_ear: Solid = :wedge(5.0, 5.2, 1.5, 0.0)

@@ -8,7 +8,7 @@ import ./stagehand
 
 // Where the props wait at first, around the edge of the screen. Those that are one above another
 // are at different distances, so that they can be told apart from overhead.
-const wings = [
+const wings: [Pose; figures.max_props] = [
   Pose { across: -16, up: 13 },
   Pose { across: 11, up: -14, nearness: 1 },
   Pose { across: 16, up: 14 },

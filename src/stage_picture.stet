@@ -2,6 +2,7 @@
 // here is its distance from the lamp.
 import vectors { Vec2, vec2 }
 import extra/tui { Frame, Style }
+import ./figures { max_props }
 import ./picture { Ink, Medium, Region }
 import ./pose
 import ./prop { Body }
@@ -12,7 +13,7 @@ import ./stage { screen_distance }
 const region = Region { center: vec2(0.0, 30.0), width: 53.0, height: 66.0 }
 const lamp_radius = 2.4
 const screen_thickness = 2.0
-const prop_inks: List<Ink> = [:prop_1, :prop_2, :prop_3, :prop_4, :prop_5, :prop_6, :prop_7]
+const prop_inks: [Ink; max_props] = [:prop_1, :prop_2, :prop_3, :prop_4, :prop_5, :prop_6, :prop_7]
 
 pub fn draw(edit frame: Frame, medium: Medium, puzzle: Puzzle) {
   pixel = region.pixel_size(frame)
