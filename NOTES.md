@@ -12,3 +12,13 @@
 5. A round shadow looks round on my terminal, and the colors tell me truly what's uncovered and what spills.
 6. When I ask for help, one prop is placed and the others stay where I put them. If I keep asking, I win.
 7. Nothing hurries me. Until I've won, nothing changes unless I press a key.
+
+## Other rules
+- A character cell is taken to be twice as tall as it's wide.
+- A prop that's brought nearer heads straight for the lamp, so its shadow swells where it is, by about a tenth at each of eight steps.
+- A prop's center can't leave the beam. Any shadow that falls beyond the screen's edge isn't seen, and isn't judged.
+- A win is noticed at once, even partway through a stride, and the props then stay put until the figure is restarted.
+- Help places the selected prop, or the next one if that's already in place, and selects it. Props of the same shape and size may take each other's places.
+- Any figure can be played at any time, and keeps its arrangement while another is on the stage. Coming back to one that's been made replays its curtain call, and restarting it gives up its star.
+- Enter skips the figures that have been made, until they all have.
+- Ctrl-C exits with 130, and having no terminal exits with 1.
