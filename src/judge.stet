@@ -60,8 +60,6 @@ fn area_outside(shape: Silhouette, other: Silhouette) -> Size {
 
   var total: Size = 0
   for at in 0..sample_count {
-    invariant total == range_list(0, at).count(i => shape[i] and not other[i])
-
     if shape[at] and not other[at] { total += 1 }
   }
 

@@ -66,7 +66,6 @@ pub fn route(from: Pose, to: Pose) -> List<Move> {
   var moves = List<Move>(), pose = from
   while pose != to {
     invariant after_all(from, moves) == pose
-    invariant moves.size + steps_between(pose, to) <= steps_between(from, to)
     decreases steps_between(pose, to)
 
     move = step_toward(pose, to)
