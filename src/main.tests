@@ -38,7 +38,15 @@ test "it says so if there's no terminal" {
 
 test "with NO_COLOR, the figure and the spill are told apart by glyphs" {
   run_as_written()
+  Env.vars["TERM"] = "xterm-256color"
   Env.vars["NO_COLOR"] = "1"
   Stdin.after(1s, "q")
   expect main() == 0 and Stdout.out.contains("░░░░") and Stdout.out.contains("xxxx")
+}
+
+test "a terminal that has color gets pixels, and not glyphs" {
+  run_as_written()
+  Env.vars["TERM"] = each("xterm", "xterm-256color")
+  Stdin.after(1s, "q")
+  expect main() == 0 and Stdout.out.contains("▀") and not Stdout.out.contains("░")
 }
