@@ -1,19 +1,32 @@
 // Reads pictures back from a frame, as a player would see them.
-import extra/tui { Frame }
+import extra/tui { Color, Frame }
 import ./picture { Ink }
 
-// Returns the column and row of each pixel that has one of these inks. A cell has two rows.
-pub fn pixels_of(frame: Frame, inks: [Ink]) -> List<(Int, Int)> {
-  var found = List<(Int, Int)>()
-  for row, runs in frame.runs() {
-    var column = 0
+// Returns the color of each pixel, row by row. A row of cells has two rows of pixels.
+pub fn colors_of(frame: Frame) -> List<List<Color>> {
+  var rows = List<List<Color>>()
+  for runs in frame.runs() {
+    var upper = List<Color>(), lower = List<Color>()
     for run in runs {
       for glyph in run.text.chars {
-        upper = if glyph == '▀' { run.style.color } else { run.style.background }
-        if inks.any(ink => ink.color == upper) { found.push((column, 2 * row)) }
-        if inks.any(ink => ink.color == run.style.background) { found.push((column, 2 * row + 1)) }
-        column += 1
+        upper.push(if glyph == '▀' { run.style.color } else { run.style.background })
+        lower.push(run.style.background)
       }
+    }
+
+    rows.push(upper)
+    rows.push(lower)
+  }
+
+  rows
+}
+
+// Returns the column and row of each pixel that has one of these inks.
+pub fn pixels_of(frame: Frame, inks: [Ink]) -> List<(Int, Int)> {
+  var found = List<(Int, Int)>()
+  for row, colors in colors_of(frame) {
+    for column, color in colors {
+      if inks.any(ink => ink.color == color) { found.push((column, row)) }
     }
   }
 
