@@ -28,6 +28,7 @@ pub fn Verdict.is_win(self) -> Bool {
 // Rounds up, so that it shows more than `tolerance_percent` just when the area is too large.
 pub fn Verdict.percent_of_figure(self, amount: Size) -> Int {
   require @figure_area > 0
+  claim (result - 1) * @figure_area < amount * 100 <= result * @figure_area
   claim (result <= tolerance_percent) == (amount * 100 <= @figure_area * tolerance_percent)
 
   (amount * 100).ceil_div(@figure_area)
@@ -40,6 +41,12 @@ pub fn compare(figure: Silhouette, shadow: Silhouette) -> Verdict {
       and is_mostly_under(shadow, figure, area(figure))
       and is_all_near(figure, shadow)
       and is_all_near(shadow, figure))
+
+  // The meters and the advice go by these, so each has to be the right way round.
+  claim result.figure_area == area(figure)
+  claim result.uncovered == exposed(figure, shadow) and result.spilled == exposed(shadow, figure)
+  claim result.misses_a_part == not is_all_near(figure, shadow)
+  claim result.has_a_stray_part == not is_all_near(shadow, figure)
 
   // Neither a blob nor a speck can win, and a perfect match always does.
   claim if result.is_win() { 9 * area(figure) <= 10 * area(shadow) <= 11 * area(figure) }

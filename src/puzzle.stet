@@ -30,7 +30,8 @@ pub type Puzzle {
   claim every at in 0..@props.size { identical(@props[at].solid, @figure.marks[at].solid) }
 
   // The verdict is always the one for the shadow that's on the screen now.
-  claim @verdict == verdict_on(@figure.marks, @props)
+  claim @verdict
+    == judge.compare(figure: silhouette.cast_by(@figure.marks), shadow: silhouette.cast_by(@props))
 
 pub fn Puzzle.new(figure: Figure) -> Puzzle {
   props = List.filled_by(figure.marks.size, at => Prop { ..figure.marks[at], pose: wings[at] })

@@ -1,5 +1,5 @@
 // A Session runs the view with no terminal.
-import extra/tui { Frame }
+import extra/tui { Color, Frame }
 import ./figures { Figure }
 import ./pixels { extent, pixels_of }
 import ./pose { Move, Pose }
@@ -85,10 +85,68 @@ test "the colors and the meters agree on what's uncovered and what spills" {
   expect spill[0].0 + 20 == uncovered[0].0
 }
 
+// The mark's shadow is 20 by 20, and so is the tile's until it's moved toward the lamp or swiveled.
+fn tile_at(at: Pose) -> Frame {
+  var player = Player.new(lone(:block(16.0, 16.0, 0.01), Pose { across: 0, up: 0 }))
+
+  // Edge on, it can't win on its way there.
+  _ = player.walk(0, Pose { across: -16, up: 13, swivel: 3 })
+  _ = player.walk(0, Pose { ..at, swivel: 3 })
+  player.walk(0, at)
+}
+
+test "each meter shows its own amount, as a part of the figure's area" {
+  (at, uncovered, spill) = each(
+    (Pose { across: 0, up: 0, nearness: 2 }, "0%", "44%"),   // 24 by 24
+    (Pose { across: 0, up: 0, swivel: 3 }, "100%", "0%"),    // edge on
+    (Pose { across: 3, up: 0, nearness: 2 }, "5%", "49%"),   // 1 by 20 is left bare
+    (Pose { across: 3, up: 3, nearness: 2 }, "10%", "54%"),  // 9.75% and 53.75%, rounded up
+  )
+
+  words = tile_at(at).text().words().list().join(" ")
+  expect words.contains("uncovered {uncovered} ██ spill {spill} goal: 10% each")
+}
+
+test "a meter has its part's color, and turns green when the amount is small enough" {
+  (amount, percent, color) = each((100, "10%", Color.green), (101, "11%", Color.usual))
+  verdict = Verdict {
+    figure_area: 1000,
+    uncovered: amount,
+    spilled: amount,
+    misses_a_part: false,
+    has_a_stray_part: false,
+  }
+
+  runs = meters(:colors, verdict).filter(run => run.style != faint)
+  expect runs.map(run => (Text(run.text.trim()), run.style.color)) == [
+    ("██", Ink.uncovered.color),
+    ("uncovered", :usual),
+    (percent, color),
+    ("██", Ink.spill.color),
+    ("spill", :usual),
+    (percent, color),
+  ]
+}
+
+test "without color, a meter has its part's glyph" {
+  text = meters(:glyphs, Puzzle.new(figures.cottage).verdict).map(run => run.text).join("")
+  expect text.contains("░░ uncovered") and text.contains("xx spill")
+}
+
 test "it says why a shadow that's close in area doesn't win" {
   var player = Player.new(figures.fish)
+  expect player.press("").text().contains("Cover the faint figure with shadow.")
   for at in 0..3 { _ = player.walk(at, figures.fish.marks[at].pose) }
   expect player.press("").text().contains("One part is still bare")
+}
+
+test "it says so when the only fault is a part that sticks out" {
+  // The ball's mark is inside the tile's, so nothing is bare while the ball waits in the wings.
+  middle = Pose { across: 0, up: 0 }
+  marks = [Solid.block(16.0, 16.0, 0.01), :ball(2.0)].map(solid => Prop { solid, pose: middle })
+  var player = Player.new(Figure { title: "The Sample", marks })
+  expect player.walk(0, middle).text().contains("Nearly! One part sticks out.")
+  expect player.walk(1, middle).text().contains("Bravo!")
 }
 
 test "nothing changes while the player thinks" {
