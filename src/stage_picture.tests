@@ -1,18 +1,28 @@
+import extra/tui { Color }
 import ./figures { Figure }
-import ./pixels { extent, pixels_of }
+import ./pixels { colors_of, extent, pixels_of }
 import ./pose { Pose }
 import ./prop { Prop }
 import ./solid { Solid }
 
-// Draws one prop at the size that the stage has in an 80 by 24 terminal.
-fn drawn(solid: Solid, at: Pose) -> Frame {
-  unreachable = Prop { solid, pose: Pose { ..at, across: if at.across < 0 { 24 } else { -24 } } }
-  var puzzle = Puzzle.new(Figure { title: "", marks: [unreachable] }), frame = Frame.new((32, 20))
-  for move in pose.route(puzzle.props[0].pose, at) { puzzle.move(move) }
-  expect puzzle.props[0].pose == at
+// Draws the props at the size that the stage has in an 80 by 24 terminal.
+fn drawn_together(props: [Prop], selected: Size) -> Frame {
+  // The marks are on the far side from the first prop, so that no win stops the props on their way.
+  far_side = if props[0].pose.across < 0 { 24 } else { -24 }
+  marks = props.map(prop => Prop { ..prop, pose: Pose { ..prop.pose, across: far_side } })
+  var puzzle = Puzzle.new(Figure { title: "", marks }), frame = Frame.new((32, 20))
+  for at, prop in props {
+    puzzle.select(at)
+    for move in pose.route(puzzle.props[at].pose, prop.pose) { puzzle.move(move) }
+  }
+
+  expect puzzle.props == props
+  puzzle.select(selected)
   draw(edit frame, :colors, puzzle)
   frame
 }
+
+fn drawn(solid: Solid, at: Pose) -> Frame { drawn_together([Prop { solid, pose: at }], 0) }
 
 fn footprint(solid: Solid, at: Pose) -> List<(Int, Int)> {
   pixels_of(drawn(solid, at), [:selected_prop])
@@ -48,4 +58,65 @@ test "the selected prop's shadow is marked on the screen" {
 test "the props are listed, with the selected one's pose" {
   text = drawn(:rod(16.0, 2.0), Pose { ..middle, nearness: 2, turn: 3, swivel: 11 }).text()
   expect ["1 rod", "near 2/8", "turn 45°", "swivel 330°"].all(words => text.contains(words))
+}
+
+// Three balls, one above another. The first is the largest, and the last is the smallest.
+fn stack(heights: (pose.Up, pose.Up, pose.Up)) -> List<Prop> {
+  [(18.0, heights.0), (12.0, heights.1), (6.0, heights.2)].map(((diameter, up)) => Prop {
+    solid: :ball(diameter),
+    pose: Pose { across: 0, up },
+  })
+}
+
+test "nothing hides the selected prop, though larger ones are over it and under it" {
+  frame = drawn_together(stack((15, -15, each(-20, 0, 20))), 2)
+  expect pixels_of(frame, [:selected_prop]) == footprint(:ball(6.0), middle)
+}
+
+test "a higher prop hides a lower one" {
+  (large, medium) = (footprint(:ball(18.0), middle), footprint(:ball(12.0), middle))
+  small = footprint(:ball(6.0), middle)
+  large_on_top = drawn_together(stack((5, -5, 0)), 2)
+  expect pixels_of(large_on_top, [:prop_1]) == large.filter(pixel => not small.has(pixel))
+  expect pixels_of(large_on_top, [:prop_2]).is_empty()
+  medium_on_top = drawn_together(stack((-5, 5, 0)), 2)
+  expect pixels_of(medium_on_top, [:prop_1]) == large.filter(pixel => not medium.has(pixel))
+  expect pixels_of(medium_on_top, [:prop_2]) == medium.filter(pixel => not small.has(pixel))
+}
+
+test "the selected prop alone has its shadow marked and its pose described" {
+  props = [
+    Prop { solid: :ball(8.0), pose: Pose { across: -14, up: 0, nearness: 1 } },
+    Prop { solid: :rod(8.0, 2.0), pose: Pose { across: 12, up: 0, nearness: 2 } },
+  ]
+
+  // The picture's middle is between columns 15 and 16, and a pixel is 1.66 steps.
+  (selected, ends, words) = each((0, (4, 10), "near 1/8"), (1, (20, 26), "near 2/8"))
+  frame = drawn_together(props, selected)
+  columns = pixels_of(frame, [:screen_shade]).map(pixel => pixel.0)
+  expect columns.min() == ends.0 and columns.max() == ends.1 and frame.text().contains(words)
+
+  // The beam is shaded from the prop to the screen, and not on the lamp's side of the prop.
+  shade = pixels_of(frame, [:beam_shade])
+  rows = pixels_of(frame, [:selected_prop]).map(pixel => pixel.1)
+  expect not shade.is_empty() and shade.all(pixel => rows.any(row => pixel.1 <= row))
+}
+
+test "each prop has a color of its own, in the picture and in the list" {
+  props =
+    List.filled_by(7, at => Prop { solid: :ball(3.0), pose: Pose { across: 7 * at - 21, up: 0 } })
+  selected = each(0, 4)
+  frame = drawn_together(props, selected)
+  var colors = Set<Color>()
+  for at, prop in props {
+    entry = frame.runs()[13 + at].first_where(run => run.text == "{at + 1} ball")
+      else panic("prop {at + 1} isn't listed")
+    expect entry.style.reverse == (at == selected)
+    colors.add(entry.style.color)
+    pixels = footprint(prop.solid, prop.pose)
+    expect not pixels.is_empty()
+    expect pixels.all(((column, row)) => colors_of(frame)[row][column] == entry.style.color)
+  }
+
+  expect colors.size == 7
 }
