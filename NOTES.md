@@ -7,7 +7,7 @@
 ## Rules that must always hold
 1. I can make every figure with the props and the keys that I'm given, whatever I've done so far.
 2. Only the shadow decides whether I've won. If it's close enough, it doesn't matter which prop went where, or how big my terminal is.
-3. A big blob that smothers the figure never wins, and nor does a shadow that leaves part of the figure out.
+3. A big blob that smothers the figure never wins, since no more than a tenth of the figure's area may spill. Nor does a shadow win if it leaves more than a tenth of the figure uncovered, or if any part of the figure or the shadow is more than two steps, across or up, from the other. Any shadow within those limits wins, even if I've hidden a prop and made up for it with the others.
 4. A shadow is the one that the real solid would cast from there, and it swells as the prop nears the lamp.
 5. A round shadow looks round on my terminal, and the colors tell me truly what's uncovered and what spills.
 6. When I ask for help, one prop is placed and the others stay where I put them. If I keep asking, I win.

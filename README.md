@@ -23,7 +23,7 @@ On the left is the stage from overhead, with the lamp at the bottom. On the righ
 | Enter | Goes on after a win |
 | q | Quits. Nothing is saved |
 
-You win when no more than 10% of the figure is uncovered, the spill is no more than 10% of the figure's area, and no part of the figure or the shadow is more than two steps, across or up, from the other. So a rabbit needs its tail.
+You win when no more than 10% of the figure is uncovered, the spill is no more than 10% of the figure's area, and no part of the figure or the shadow is more than two steps, across or up, from the other. So the rabbit's tail needs shadow on it or close to it, but any prop may cast that. You don't always need every prop: the cat can be made with an ear hidden in its head, and the ship with its mast hidden in its hull, if other props are moved to make up for them.
 
 ## What's proved
 - The rule for a win is exactly the one above, applied to a grid of 96 by 80 points of the screen. A shadow whose area is more than a tenth larger or smaller than the figure's never wins, and a perfect match always does.
@@ -34,7 +34,7 @@ You win when no more than 10% of the figure is uncovered, the spill is no more t
 ## What's only tested
 - That shadows are right. They're compared with a separate projection of each solid's outline, in generated poses, and they swell toward the lamp.
 - That help picks a fitting place, and wins within one request for each prop.
-- That each figure fits on the screen, and can't be won with a prop left out.
+- That each figure fits on the screen, and isn't won if one prop is left out while the others stay on their marks, which are the poses that it was drawn from.
 - The keys, the colors, the meters, the overhead view and the curtain call, that a round shadow is drawn round, and that nothing changes while you think.
 
 Indexes and arithmetic that aren't proved safe are checked as the program runs.

@@ -1,6 +1,6 @@
 import vectors { vec2 }
 import ./judge
-import ./pose { Move }
+import ./pose { Move, Pose }
 import ./silhouette
 
 test "no prop can touch the screen or the lamp" {
@@ -18,7 +18,7 @@ test "each figure is wholly on the screen" {
   }
 }
 
-test "each figure needs every one of its props" {
+test "no prop can be left out while the others stay on their marks" {
   marks = all[each(0..all.size)].marks
   figure = silhouette.cast_by(marks)
   for at in 0..marks.size {
@@ -26,6 +26,28 @@ test "each figure needs every one of its props" {
     _ = others.remove(at)
     expect not judge.compare(figure, silhouette.cast_by(others)).is_win()
   }
+}
+
+// Only the shadow counts, so a prop that's been made up for by the others isn't missed.
+test "a figure can be won with a prop hidden, if the others are moved to make up for it" {
+  cat_moves = [
+    (1, Pose { across: -6, up: 8, nearness: 6, turn: 23, swivel: 1 }),
+    (2, Pose { across: -10, up: 6 }),
+  ]
+
+  ship_moves = [
+    (3, Pose { across: -6, up: -12 }),
+    (5, Pose { across: 5, up: -1, nearness: 3 }),
+    (6, Pose { across: 3, up: 15, nearness: 4, turn: 18 }),
+  ]
+
+  (marks, moves, hidden) = each((cat.marks, cat_moves[..], 2), (ship.marks, ship_moves[..], 3))
+  figure = silhouette.cast_by(marks)
+  var props = copy marks
+  for (at, pose) in moves { props[at].pose = pose }
+  expect judge.compare(figure, silhouette.cast_by(props)).is_win()
+  _ = props.remove(hidden)
+  expect judge.compare(figure, silhouette.cast_by(props)).is_win()
 }
 
 test "a prop that's one step to the side of its mark is still close enough" {
