@@ -1,8 +1,7 @@
 # Notes
 
 ## Open questions about the spec
-- **Is help limited to one prop for each figure?** The spec says that the player "can ask to have one prop placed". Here each request places one prop, and the player may ask again. The curtain call says how often they did.
-- **Should props bump into each other?** The spec calls them solid, but only speaks of their shadows. Here they pass through each other, so that no move and no help is ever blocked by another prop.
+None.
 
 ## Rules that must always hold
 1. I can make every figure with the props and the keys that I'm given, whatever I've done so far.
@@ -18,6 +17,8 @@
 - A prop that's brought nearer heads straight for the lamp, so its shadow swells where it is, by about a tenth at each of eight steps.
 - A prop's center can't leave the beam. Any shadow that falls beyond the screen's edge isn't seen, and isn't judged.
 - A win is noticed at once, even partway through a stride, and the props then stay put until the figure is restarted.
+- Props pass through each other, so no move and no help is ever blocked by another prop.
+- Help may be asked for again and again, and places one prop each time. The curtain call says how often it was asked for.
 - Help places the selected prop, or the next one if that's already in place, and selects it. Props of the same shape and size may take each other's places.
 - Any figure can be played at any time, and keeps its arrangement while another is on the stage. Coming back to one that's been made replays its curtain call, and restarting it gives up its star.
 - Enter skips the figures that have been made, until they all have.
