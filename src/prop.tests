@@ -8,8 +8,8 @@ table solid_of(sample: Sample) -> Solid {
   :block         => :block(16.0, 5.0, 9.0)
   :ball          => :ball(9.0)
   :egg           => :egg(14.0, 5.0)
-  :wedge         => :wedge(12.0, 8.0, 3.0, 0.0)
-  :leaning_wedge => :wedge(7.0, 13.0, 6.0, -1.0)
+  :wedge         => :wedge(12.0, 8.0, 3.0, 0)
+  :leaning_wedge => :wedge(7.0, 13.0, 6.0, -1)
   :rod           => :rod(22.0, 2.0)
   :drum          => :rod(3.0, 10.0)
 }
@@ -37,7 +37,7 @@ fn surface(solid: Solid) -> List<Vec3<F64>> {
     :ball(diameter) => oval(diameter, diameter)
     :egg(length, diameter) => oval(length, diameter)
     :wedge(w, h, depth, peak) => {
-      points = prism([(-w, -h), (w, -h), (peak * w, h)], depth)
+      points = prism([(-w, -h), (w, -h), (F64(peak) * w, h)], depth)
       mean = vec3(points.sum(p => p.x), points.sum(p => p.y), 0.0) / 6.0
       points.map(point => point - mean)
     }

@@ -1,15 +1,21 @@
 // The solids that props are made in, and where a ray of light meets one.
 import vectors { Vec2, Vec3, vec2, vec3 }
 
+// These rule out NaN and negative zero, so two solids that are equal cast the very same shadows.
+pub type Length = F64 where it > 0.0
+pub type Peak = Int where -1 <= it <= 1
+
 // Each solid has its center of mass at the origin. Its width or length is along x, its height along
 // y and its depth along z. A wedge is a triangle that has depth. Its `peak` is 0 if its top edge is
 // over the middle of its base, and -1 or 1 if that's over the left or right end.
 pub type Solid =
-  | block(width: F64, height: F64, depth: F64)
-  | ball(diameter: F64)
-  | egg(length: F64, diameter: F64)
-  | wedge(width: F64, height: F64, depth: F64, peak: F64)
-  | rod(length: F64, diameter: F64)
+  | block(width: Length, height: Length, depth: Length)
+  | ball(diameter: Length)
+  | egg(length: Length, diameter: Length)
+  | wedge(width: Length, height: Length, depth: Length, peak: Peak)
+  | rod(length: Length, diameter: Length)
+
+pub proof fn equal_solids_are_identical(a: Solid, b: Solid) { claim (a == b) == identical(a, b) }
 
 pub fn Solid.title(self) -> Str {
   match self {
@@ -36,10 +42,10 @@ pub fn Solid.radius(self) -> F64 {
 }
 
 // Returns the left, top and right corners of a wedge's triangle.
-fn wedge_corners(width: F64, height: F64, peak: F64) -> (Vec2<F64>, Vec2<F64>, Vec2<F64>) {
-  base = vec2(-peak * width / 6.0, -height / 3.0)
+fn wedge_corners(width: F64, height: F64, peak: Peak) -> (Vec2<F64>, Vec2<F64>, Vec2<F64>) {
+  base = vec2(-F64(peak) * width / 6.0, -height / 3.0)
   half = vec2(width / 2.0, 0.0)
-  (base - half, base + half * peak + vec2(0.0, height), base + half)
+  (base - half, base + half * F64(peak) + vec2(0.0, height), base + half)
 }
 
 // The points `from + toward * t`, for each t from `enters` to `leaves`.

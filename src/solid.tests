@@ -14,11 +14,11 @@ test "a ray meets each solid at its surface, and misses just outside it" {
   expect front_at(:egg(20.0, 10.0), 0.0, 5.1) is none
   expect front_at(:rod(20.0, 10.0), 9.9, 3.0) == -4.0
   expect front_at(:rod(20.0, 10.0), 10.1, 0.0) is none
-  expect front_at(:wedge(6.0, 6.0, 2.0, 0.0), 0.0, 3.9) == -1.0
-  expect front_at(:wedge(6.0, 6.0, 2.0, 0.0), 2.1, 0.0) is none
-  expect front_at(:wedge(6.0, 6.0, 2.0, 0.0), 0.0, -2.1) is none
-  expect front_at(:wedge(6.0, 6.0, 2.0, -1.0), -1.9, 3.8) == -1.0
-  expect front_at(:wedge(6.0, 6.0, 2.0, -1.0), 1.1, 1.0) is none
+  expect front_at(:wedge(6.0, 6.0, 2.0, 0), 0.0, 3.9) == -1.0
+  expect front_at(:wedge(6.0, 6.0, 2.0, 0), 2.1, 0.0) is none
+  expect front_at(:wedge(6.0, 6.0, 2.0, 0), 0.0, -2.1) is none
+  expect front_at(:wedge(6.0, 6.0, 2.0, -1), -1.9, 3.8) == -1.0
+  expect front_at(:wedge(6.0, 6.0, 2.0, -1), 1.1, 1.0) is none
 }
 
 test "a ray along a rod meets its flat end, or misses it" {

@@ -45,7 +45,7 @@ test "a rod is seen lying across the stage, standing up, or pointing at the lamp
 }
 
 test "the thinnest prop can be seen at every distance" {
-  sail = Solid.wedge(3.6, 6.5, 0.8, 0.0)
+  sail = Solid.wedge(3.6, 6.5, 0.8, 0)
   expect not footprint(sail, Pose { ..middle, nearness: each(0..=8) }).is_empty()
 }
 
