@@ -13,16 +13,26 @@ pub const sample_count = columns * rows
 pub type Silhouette = List<Bool> where it.size == sample_count
 
 pub fn of(is_dark: fn(Vec2<F64>) -> Bool) -> Silhouette {
-  List.filled_by(sample_count, at => {
-    half_samples = vec2(F64(2 * (at % columns) + 1 - columns), F64(rows - 2 * (at / columns) - 1))
-    is_dark(half_samples / F64(2 * samples_per_step))
-  })
+  List.filled_by(sample_count, at => is_dark(point_of(at)))
+}
+
+fn point_of(at: Int) -> Vec2<F64> {
+  half_samples = vec2(F64(2 * (at % columns) + 1 - columns), F64(rows - 2 * (at / columns) - 1))
+  half_samples / F64(2 * samples_per_step)
 }
 
 pub fn cast_by(props: [Prop]) -> Silhouette {
+  claim never panics
+  claim terminates
+
+  // Every prop counts, and none affects another's shadow.
+  claim every at in 0..sample_count { result[at] == props.any(prop => shades(prop, at)) }
+
   shadows = props.map(each => each.shadow())
   of(point => shadows.any(shadow => shadow.covers(point)))
 }
+
+pub spec fn shades(prop: Prop, at: Int) -> Bool { prop.shadow().covers(point_of(at)) }
 
 // Returns the x of the shadow's left and right ends, or none if there's no shadow.
 pub fn ends(shadow: Silhouette) -> (F64, F64)? {
