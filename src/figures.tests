@@ -18,6 +18,11 @@ test "each figure is wholly on the screen" {
   }
 }
 
+test "no two marks of a figure are alike, so help never puts two props on one" {
+  marks = all[each(0..all.size)].marks
+  expect Set.of(marks.map(mark => silhouette.cast_by([mark]))).size == marks.size
+}
+
 test "no prop can be left out while the others stay on their marks" {
   marks = all[each(0..all.size)].marks
   figure = silhouette.cast_by(marks)

@@ -33,6 +33,9 @@ pub type Puzzle {
   claim @verdict
     == judge.compare(figure: silhouette.cast_by(@figure.marks), shadow: silhouette.cast_by(@props))
 
+  // Nothing that the player does changes the figure.
+  claim every method { identical(@figure, old @figure) }
+
 pub fn Puzzle.new(figure: Figure) -> Puzzle {
   props = List.filled_by(figure.marks.size, at => Prop { ..figure.marks[at], pose: wings[at] })
   Puzzle { figure, props, verdict: verdict_on(figure.marks, props) }
@@ -83,19 +86,28 @@ pub fn Puzzle.move(edit self, move: Move) {
 // Puts one prop on a mark, and selects it.
 pub fn Puzzle.ask_for_help(edit self) {
   claim every at in 0..@props.size { at == @selected or @props[at].pose == (old @props)[at].pose }
-  claim if (old self).is_won() {
-    identical(self, old self)
-  } else {
-    @figure.marks.any(mark => mark.pose == @props[@selected].pose)
+  claim if (old self).is_won() { identical(self, old self) }
+
+  // The prop wasn't in place before. Now it's on a mark of its own shape, which was free.
+  claim if not (old self).is_won() {
+    stagehand.is_astray((old @props)[@selected], @figure.marks, old @props)
+      and @figure.marks.has(@props[@selected])
+      and stagehand.is_free(@props[@selected], @figure.marks, old @props)
+      and @times_helped == old @times_helped + 1
   }
+
+  claim never panics except [one_more]
 
   if @is_won() { return }
   placing = stagehand.choose(@figure.marks, @props, @selected)
     else panic("props that are all on marks have won")
   @selected = placing.prop
   @put_selected(@figure.marks[placing.mark].pose)
-  @times_helped += 1
+  @times_helped = one_more(@times_helped)
 }
+
+// This is apart so that help's claim can allow for this overflow, and for no other panic.
+fn one_more(count: Size) -> Size { count + 1 }
 
 fn Puzzle.put_selected(edit self, pose: Pose) {
   @props[@selected].pose = pose

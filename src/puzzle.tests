@@ -83,6 +83,7 @@ test "from any arrangement, help wins in at most one request for each prop" (
     before = copy puzzle.props
     puzzle.ask_for_help()
     expect puzzle.figure.marks.has(puzzle.props[puzzle.selected])
+    expect not before.has(puzzle.props[puzzle.selected])
     expect puzzle.props != before and puzzle.times_helped <= count
   }
 }

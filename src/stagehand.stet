@@ -1,6 +1,9 @@
 // Chooses a prop to place for the player, and the mark to put it on.
+part stagehand_proofs
+
 import ./prop { Prop }
-import ./silhouette
+import ./silhouette { sample_count, shades }
+import ./solid { Solid }
 
 // Positions in the lists of props and of marks.
 pub data Placing { prop: Size, mark: Size }
@@ -9,30 +12,113 @@ pub data Placing { prop: Size, mark: Size }
 // Returns none if every prop is on one. Each prop has the solid of the mark at its own position,
 // but twins, such as two ears, may have taken each other's marks.
 pub fn choose(marks: [Prop], props: [Prop], selected: Size) -> Placing? {
-  claim if result is some(placing) { placing.prop < props.size and placing.mark < marks.size }
+  proved require props.size == marks.size and selected < props.size
+  proved require every at in 0..props.size { props[at].solid == marks[at].solid }
+  claim never panics
+  claim terminates
+  claim if result is some(placing) {
+    placing.prop < props.size
+      and placing.mark < marks.size
+      and marks[placing.mark].solid == props[placing.prop].solid
+      and is_astray(props[placing.prop], marks, props)
+      and is_free(marks[placing.mark], marks, props)
+  }
+
+  claim if result is none { silhouette.cast_by(props) == silhouette.cast_by(marks) }
 
   var free_marks = List.filled_by(marks.size, at => at), astray = List<Size>()
+  spec in_order = props[selected..] + props[..selected]
 
   // The selected prop comes last here, so it's the one to move if it shares a mark with its twin.
   for offset in reverse 0..props.size {
+    invariant every mark in free_marks { 0 <= mark < marks.size }
+    invariant every at in astray { at < props.size }
+    invariant free_marks.size == astray.size + offset
+    invariant every at in astray {
+      every mark in free_marks { not is_like(props[at], marks[mark]) }
+    }
+
+    // The marks that are taken pair off with the props so far that aren't astray.
+    invariant every like: Prop {
+      count_like(marks, like) - count_like_at(marks, free_marks, like)
+        == count_like(in_order[offset..], like) - count_like_at(props, astray, like)
+    }
+
+    invariant every solid: Solid {
+      count_solid(marks, solid) - count_solid_at(marks, free_marks, solid)
+        == count_solid(in_order[offset..], solid) - count_solid_at(props, astray, solid)
+    }
+
     at = (selected + offset) % props.size
+    prove props[at] == in_order[offset]
     match free_marks.find_where(mark => is_on_mark(props[at], marks[mark])) {
       some(taken) => _ = free_marks.remove(taken)
       none => astray.push(at)
     }
   }
 
+  prove in_order[0..] == in_order
+  prove every like: Prop { count_like(in_order, like) == count_like(props, like) } by {
+    rotating_keeps_counts(props, selected, like)
+  }
+
+  prove if astray.is_empty() { silhouette.cast_by(props) == silhouette.cast_by(marks) } by {
+    prove every like: Prop { count_like(props, like) == count_like(marks, like) }
+    like_props_cast_one_shadow(marks, props)
+  }
+
   prop = try astray.last()
+  proof rotating_keeps_counts(props, selected, props[prop])
+  proof same_solids(marks, props, props[prop].solid)
+  prove count_solid_at(props, astray, props[prop].solid) > 0
+  prove count_solid_at(marks, free_marks, props[prop].solid) > 0
+  prove any mark in free_marks { marks[mark].solid == props[prop].solid }
+  prove count_like_at(props, astray, props[prop]) > 0
+  prove count_like_at(marks, free_marks, props[prop]) == 0
+  prove is_astray(props[prop], marks, props)
+  prove every mark in free_marks { is_free(marks[mark], marks, props) } by {
+    prove count_like_at(marks, free_marks, marks[mark]) > 0
+    prove count_like_at(props, astray, marks[mark]) == 0
+  }
+
   fitting = free_marks.filter(mark => marks[mark].solid == props[prop].solid)
+  prove fitting.size > 0
   nearest = fitting.min_by(mark => distance(props[prop], marks[mark]))
   Placing { prop, mark: nearest else panic("each prop that's astray has left a mark free") }
 }
 
 // This goes by the shadow, since a ball may be turned any way, and a rod end for end.
 fn is_on_mark(prop: Prop, mark: Prop) -> Bool {
+  claim result == is_like(prop, mark)
+
   prop.solid == mark.solid and silhouette.cast_by([prop]) == silhouette.cast_by([mark])
 }
 
 fn distance(a: Prop, b: Prop) -> Int {
   (a.pose.across - b.pose.across).abs() + (a.pose.up - b.pose.up).abs()
+}
+
+// The claims' own words.
+
+spec fn shadow_of(prop: Prop) -> [Bool] {
+  opaque
+
+  range_list(0, sample_count).map(at => shades(prop, at))
+}
+
+// A prop is on a mark if it's like it.
+spec fn is_like(a: Prop, b: Prop) -> Bool {
+  identical(a.solid, b.solid) and shadow_of(a) == shadow_of(b)
+}
+
+spec fn count_like(props: [Prop], like: Prop) -> Int { props.count(it => is_like(it, like)) }
+
+// The prop is on no mark, or is one too many on its mark.
+pub spec fn is_astray(prop: Prop, marks: [Prop], props: [Prop]) -> Bool {
+  count_like(props, prop) > count_like(marks, prop)
+}
+
+// No prop is on the mark. If a figure had two marks alike, they'd have room for two props.
+pub spec fn is_free(mark: Prop, marks: [Prop], props: [Prop]) -> Bool {
+  count_like(props, mark) < count_like(marks, mark)
 }

@@ -1,0 +1,52 @@
+// The counting that the stagehand's claims rest on. None of this is built into the program.
+part of stagehand
+
+spec fn count_like_at(props: [Prop], positions: [Int], like: Prop) -> Int {
+  positions.count(at => props.get(at) is some(it) and is_like(it, like))
+}
+
+spec fn count_solid(props: [Prop], solid: Solid) -> Int { props.count(it => it.solid == solid) }
+
+spec fn count_solid_at(props: [Prop], positions: [Int], solid: Solid) -> Int {
+  positions.count(at => props.get(at) is some(it) and it.solid == solid)
+}
+
+proof fn rotating_keeps_counts(props: [Prop], first: Size, like: Prop) {
+  require first <= props.size
+  claim count_like(props[first..] + props[..first], like) == count_like(props, like)
+  claim count_solid(props[first..] + props[..first], like.solid) == count_solid(props, like.solid)
+}
+
+proof fn same_solids(marks: [Prop], props: [Prop], solid: Solid) {
+  require props.size == marks.size
+  require every at in 0..props.size { props[at].solid == marks[at].solid }
+  claim count_solid(props, solid) == count_solid(marks, solid)
+}
+
+proof fn like_props_cast_one_shadow(marks: [Prop], props: [Prop]) {
+  require every like: Prop { count_like(props, like) == count_like(marks, like) }
+  claim every at in 0..sample_count {
+    props.any(it => shades(it, at)) == marks.any(it => shades(it, at))
+  }
+
+  prove every at in 0..sample_count {
+    props.any(it => shades(it, at)) == marks.any(it => shades(it, at))
+  } by {
+    shades_too(marks, props, at)
+    shades_too(props, marks, at)
+  }
+}
+
+proof fn shades_too(these: [Prop], those: [Prop], at: Int) {
+  require 0 <= at < sample_count
+  require every like: Prop { count_like(these, like) == count_like(those, like) }
+  claim if these.any(it => shades(it, at)) { those.any(it => shades(it, at)) }
+
+  if these.first_where(it => shades(it, at)) is some(prop) {
+    prove count_like(these, prop) > 0
+    prove count_like(those, prop) > 0
+    if those.first_where(it => is_like(it, prop)) is some(twin) {
+      prove shadow_of(twin)[at] == shades(twin, at) and shadow_of(prop)[at] == shades(prop, at)
+    }
+  }
+}
