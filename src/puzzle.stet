@@ -1,4 +1,6 @@
 // One figure, and the player's attempt at it.
+part puzzle_proofs
+
 import ./figures { Figure }
 import ./judge { Verdict }
 import ./pose { Move, Pose }
@@ -96,13 +98,28 @@ pub fn Puzzle.ask_for_help(edit self) {
       and @times_helped == old @times_helped + 1
   }
 
+  // So asking again and again leads to a win.
+  claim if not (old self).is_won() {
+    stagehand.count_free(@figure.marks, @props)
+      == stagehand.count_free(@figure.marks, old @props) - 1
+  }
+
   claim never panics except [one_more]
+  claim terminates
 
   if @is_won() { return }
   placing = stagehand.choose(@figure.marks, @props, @selected)
     else panic("props that are all on marks have won")
+  spec before = @props
+  proof stagehand.placing_fills_a_mark(
+    @figure.marks,
+    @props,
+    placing.prop,
+    @figure.marks[placing.mark],
+  )
   @selected = placing.prop
   @put_selected(@figure.marks[placing.mark].pose)
+  prove identical(@props[..], before.with_item_at(placing.prop, @figure.marks[placing.mark]))
   @times_helped = one_more(@times_helped)
 }
 

@@ -122,3 +122,11 @@ pub spec fn is_astray(prop: Prop, marks: [Prop], props: [Prop]) -> Bool {
 pub spec fn is_free(mark: Prop, marks: [Prop], props: [Prop]) -> Bool {
   count_like(props, mark) < count_like(marks, mark)
 }
+
+// How many of the marks have no prop on them.
+pub spec fn count_free(marks: [Prop], props: [Prop]) -> Int {
+  claim 0 <= result <= marks.size
+
+  last = marks.last() else return 0
+  count_free(marks[..marks.size - 1], props) + Int(is_free(last, marks, props))
+}

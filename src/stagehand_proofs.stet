@@ -50,3 +50,28 @@ proof fn shades_too(these: [Prop], those: [Prop], at: Int) {
     }
   }
 }
+
+// Moving a prop that's astray onto a free mark leaves one mark fewer free. It's stated for a mark
+// that may not be free too, as the induction needs that.
+pub proof fn placing_fills_a_mark(marks: [Prop], props: [Prop], at: Size, mark: Prop) {
+  require at < props.size and is_astray(props[at], marks, props) and not is_like(props[at], mark)
+  claim count_free(marks, props.with_item_at(at, mark))
+    == count_free(marks, props) - Int(is_free(mark, marks, props))
+
+  if marks.last() is some(last) {
+    others = marks[..marks.size - 1]
+    prove count_like(marks, mark) == count_like(others, mark) + Int(is_like(last, mark))
+    prove count_like(marks, props[at]) >= count_like(others, props[at])
+    placing_fills_a_mark(others, props, at, mark)
+    prove count_like(props.with_item_at(at, mark), last)
+      == count_like(props, last) - Int(is_like(props[at], last)) + Int(is_like(mark, last))
+    like_props_count_alike(marks, last, mark)
+    like_props_count_alike(props, last, mark)
+    like_props_count_alike(marks, last, props[at])
+    like_props_count_alike(props, last, props[at])
+  }
+}
+
+proof fn like_props_count_alike(props: [Prop], a: Prop, b: Prop) {
+  claim if is_like(a, b) { count_like(props, a) == count_like(props, b) }
+}
