@@ -98,7 +98,7 @@ fn step_toward(from: Pose, to: Pose) -> Move {
   if from.nearness < to.nearness { :nearer } else { :farther }
 }
 
-spec fn after_all(start: Pose, moves: [Move]) -> Pose {
+pub spec fn after_all(start: Pose, moves: [Move]) -> Pose {
   latest = moves.last() else return start
   after_all(start, moves[..moves.size - 1]).after(latest)
 }

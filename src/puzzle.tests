@@ -15,11 +15,6 @@ fn after_steps(level: Level, steps: Steps) -> Puzzle {
   puzzle
 }
 
-fn Puzzle.walk(edit self, at: Size, to: Pose) {
-  @select(at)
-  for move in pose.route(@props[at].pose, to) { @move(move) }
-}
-
 test "each figure starts unsolved, and moves alone solve it" {
   var puzzle = Puzzle.new(figures.all[each(0..figures.all.size)])
   expect not puzzle.verdict.is_close_in_area()

@@ -20,3 +20,44 @@ pub fn ask_until_won(edit puzzle: Puzzle) -> Int {
 
   requests
 }
+
+// Takes each prop to its own mark, with nothing but the player's moves. A win may come sooner.
+pub fn move_until_won(edit puzzle: Puzzle) {
+  claim terminates
+  claim never panics
+  claim puzzle.is_won()
+
+  marks = copy puzzle.figure.marks
+  for at, mark in marks {
+    invariant identical(puzzle.figure.marks, marks)
+    invariant puzzle.is_won() or every done in 0..at { puzzle.props[done].pose == marks[done].pose }
+
+    puzzle.walk(at, mark.pose)
+  }
+
+  prove puzzle.is_won() or identical(puzzle.props, puzzle.figure.marks)
+  proof the_marks_win(puzzle)
+}
+
+fn Puzzle.walk(edit self, at: Size, to: Pose) {
+  require at < @props.size
+  claim @is_won() or @props[at].pose == to
+  claim if (old self).is_won() { @is_won() }
+  claim every other in 0..@props.size {
+    other == at or @props[other].pose == (old @props)[other].pose
+  }
+
+  @select(at)
+  from = @props[at].pose
+  moves = pose.route(from, to)
+  for done, move in moves {
+    invariant @selected == at and identical(@figure, old @figure)
+    invariant @is_won() or @props[at].pose == pose.after_all(from, moves[..done])
+    invariant if (old self).is_won() { @is_won() }
+    invariant every other in 0..@props.size {
+      other == at or @props[other].pose == (old @props)[other].pose
+    }
+
+    @move(move)
+  }
+}
