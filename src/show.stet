@@ -10,6 +10,9 @@ pub type Show {
 }
   claim @current < @puzzles.size
 
+  // A curtain call is only ever for a figure that's been made.
+  claim @applause == 0s or @puzzles[@current].is_won()
+
 pub fn Show.new(bill: [Figure]) -> Show {
   require not bill.is_empty()
 
@@ -18,11 +21,19 @@ pub fn Show.new(bill: [Figure]) -> Show {
 
 pub fn Show.puzzle(self) -> read Puzzle { @puzzles[@current] }
 
-pub fn Show.edit_puzzle(edit self, change: fn(edit Puzzle)) { change(edit @puzzles[@current]) }
+pub fn Show.edit_puzzle(edit self, change: fn(edit Puzzle)) {
+  proved require not @puzzle().is_won()
+
+  change(edit @puzzles[@current])
+}
 
 pub fn Show.is_complete(self) -> Bool { @puzzles.all(each => each.is_won()) }
 
-pub fn Show.applaud(edit self, time: Duration) { @applause += time }
+pub fn Show.applaud(edit self, time: Duration) {
+  proved require @puzzle().is_won()
+
+  @applause += time
+}
 
 pub fn Show.restart_figure(edit self) {
   @puzzles[@current] = Puzzle.new(@puzzle().figure)

@@ -16,6 +16,9 @@ const strong = Style { bold: true }
 const faint = Style { dim: true }
 
 pub fn draw(edit show: Show, medium: Medium) {
+  // Nothing hurries the player.
+  claim ui.is_pressed returned true or (old show).puzzle().is_won() or identical(show, old show)
+
   keys.handle(edit show)
   if show.puzzle().is_won() and show.applause < curtain_call.ends and ui.every("applause", beat) {
     show.applaud(beat)

@@ -206,15 +206,29 @@ test "a win brings a curtain call, which ends and waits for the player" {
 
 type Choices = List<u8> where it.size <= 40
 
+// Presses one of the keys that the view is listening for, other than q.
+fn Player.press_any(edit self, choice: u8) -> Frame {
+  events = @session.active_events().filter(event => event != :key(:char('q'), :plain))
+  @session.send_event(events[choice % events.size])
+  @press("")
+}
+
 test "whatever keys are pressed, the figure can still be made with the keys" (choices: Choices) {
   var player = Player { show: Show.new(figures.all), session: ui.Session.new((30, 12)) }
   _ = player.press("")
-  for choice in choices {
-    events = player.session.active_events().filter(event => event != :key(:char('q'), :plain))
-    player.session.send_event(events[choice % events.size])
-    _ = player.press("")
-  }
-
+  for choice in choices { _ = player.press_any(choice) }
   for at, mark in copy player.show.puzzle().figure.marks { _ = player.walk(at, mark.pose) }
   expect player.show.puzzle().is_won()
+}
+
+test "whatever keys are pressed, time alone changes nothing before a win" (choices: Choices) {
+  var player = Player { show: Show.new(figures.all), session: ui.Session.new((30, 12)) }
+  _ = player.press("")
+  for choice in choices {
+    frame = player.press_any(choice)
+    if not player.show.puzzle().is_won() { expect player.session.next_timeout() is none }
+    player.session.advance(1h)
+    later = player.press("")
+    if not player.show.puzzle().is_won() { expect later.runs() == frame.runs() }
+  }
 }
