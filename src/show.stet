@@ -23,6 +23,7 @@ pub fn Show.puzzle(self) -> read Puzzle { @puzzles[@current] }
 
 pub fn Show.edit_puzzle(edit self, change: fn(edit Puzzle)) {
   proved require not @puzzle().is_won()
+  claim keeps_the_others(old self, self)
 
   change(edit @puzzles[@current])
 }
@@ -36,6 +37,8 @@ pub fn Show.applaud(edit self, time: Duration) {
 }
 
 pub fn Show.restart_figure(edit self) {
+  claim keeps_the_others(old self, self)
+
   @puzzles[@current] = Puzzle.new(@puzzle().figure)
   @applause = 0s
 }
@@ -45,12 +48,35 @@ pub fn Show.next_figure(edit self) { @skip(1) }
 pub fn Show.previous_figure(edit self) { @skip(-1) }
 
 fn Show.skip(edit self, figures_ahead: Int) {
+  claim identical(@puzzles, old @puzzles) and @applause == 0s
+
   @current = (@current + figures_ahead).floor_mod(@puzzles.size)
   @applause = 0s
 }
 
 // Goes on to the next figure that hasn't been made, or just the next one if they all have.
 pub fn Show.go_on(edit self) {
+  claim terminates
+  claim identical(@puzzles, old @puzzles)
+  claim if @puzzle().is_won() {
+    every each in @puzzles { each.is_won() }
+  }
+
+  spec unmade = @puzzles.find_where(each => not each.is_won()) else 0
   @next_figure()
-  while @puzzle().is_won() and not @is_complete() { @next_figure() }
+  while @puzzle().is_won() and not @is_complete() {
+    invariant identical(@puzzles, old @puzzles)
+    decreases if @current <= unmade { unmade - @current } else { unmade + @puzzles.size - @current }
+
+    @next_figure()
+  }
+}
+
+// The same figure is on the stage, and the others are as they were.
+spec fn keeps_the_others(before: Show, after: Show) -> Bool {
+  after.current == before.current
+    and after.puzzles.size == before.puzzles.size
+    and every at in 0..before.puzzles.size {
+      at == before.current or identical(after.puzzles[at], before.puzzles[at])
+    }
 }
