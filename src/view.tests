@@ -32,10 +32,23 @@ fn Player.press(edit self, typed: Str) -> Frame {
   @session.render((edit provider) => with ui.View = edit provider { draw(edit @show, :colors) })
 }
 
+// Lets time pass until the view has nothing more to show.
+fn Player.wait(edit self) -> Frame {
+  while @session.next_timeout() is some(wait) {
+    @session.advance(wait)
+    _ = @press("")
+  }
+
+  @press("")
+}
+
 fn Player.walk(edit self, at: Size, to: Pose) -> Frame {
   moves = pose.route(@show.puzzle().props[at].pose, to)
   @press("{at + 1}" + moves.map(move => key_for(move)).join(""))
 }
+
+// Returns the frame's text on one line, with single spaces.
+fn words_of(frame: Frame) -> Text { frame.text().words().list().join(" ") }
 
 fn lone(solid: Solid, pose: Pose) -> Figure {
   Figure { title: "The Sample", marks: [Prop { solid, pose }] }
@@ -58,6 +71,32 @@ test "each key makes its move, and Shift makes a stride of it" {
   var strider = Player.new(figures.cottage)
   _ = strider.press("\x1b[1;2C")
   expect strider.show.puzzle().props[0].pose == Pose { ..start, across: start.across + 4 }
+}
+
+test "each key changes the one part of the pose that README.md says it does" {
+  start = Pose { across: 11, up: -14, nearness: 1 }
+  (typed, expected) = each(
+    ("\x1b[D", Pose { ..start, across: 10 }),
+    ("\x1b[C", Pose { ..start, across: 12 }),
+    ("\x1b[A", Pose { ..start, up: -13 }),
+    ("\x1b[B", Pose { ..start, up: -15 }),
+    ("\x1b[1;2D", Pose { ..start, across: 7 }),
+    ("\x1b[1;2C", Pose { ..start, across: 15 }),
+    ("\x1b[1;2A", Pose { ..start, up: -10 }),
+    ("\x1b[1;2B", Pose { ..start, up: -18 }),
+    ("+", Pose { ..start, nearness: 2 }),
+    ("=", Pose { ..start, nearness: 2 }),
+    ("-", Pose { ..start, nearness: 0 }),
+    ("_", Pose { ..start, nearness: 0 }),
+    ("z", Pose { ..start, turn: 1 }),
+    ("x", Pose { ..start, turn: 23 }),
+    ("c", Pose { ..start, swivel: 1 }),
+    ("v", Pose { ..start, swivel: 11 }),
+  )
+
+  var player = Player.new(figures.cottage)
+  _ = player.press("2" + typed)
+  expect player.show.puzzle().props[1].pose == expected
 }
 
 test "Tab, Shift-Tab and the digits select a prop" {
@@ -103,8 +142,7 @@ test "each meter shows its own amount, as a part of the figure's area" {
     (Pose { across: 3, up: 3, nearness: 2 }, "10%", "54%"),  // 9.75% and 53.75%, rounded up
   )
 
-  words = tile_at(at).text().words().list().join(" ")
-  expect words.contains("uncovered {uncovered} ██ spill {spill} goal: 10% each")
+  expect words_of(tile_at(at)).contains("uncovered {uncovered} ██ spill {spill} goal: 10% each")
 }
 
 test "a meter has its part's color, and turns green when the amount is small enough" {
@@ -176,6 +214,30 @@ test "Enter goes on only after a win, until the whole show is done" {
   expect player.press("hhh\r").text().contains("★☆☆☆☆☆  2/6  The Fish")
   text = player.press("hhhhhhh\r".repeat(5)).text()
   expect text.contains("★★★★★★") and text.contains("That's the whole show.")
+}
+
+test "Enter passes over a figure that's been made" {
+  var player = Player { show: Show.new(figures.all), session: ui.Session.new((80, 24)) }
+  expect player.press("nhhhhphhh\r").text().contains("★★☆☆☆☆  3/6  The Cat")
+}
+
+test "the legend lists the keys that work, before a win and at the curtain call" {
+  var player = Player.new(figures.cottage)
+  before = words_of(player.press(""))
+  expect before.ends_with(
+    "Tab select ←→ slide ↑↓ raise +/- to/from lamp z/x turn c/v swivel Shift-arrow stride "
+      + "h place one for me r restart n/p figure q quit"
+  )
+  _ = player.press("hhh")
+  expect words_of(player.wait()).ends_with("Enter go on r play it again n/p figure q quit")
+}
+
+test "the curtain call says how often the player was helped" {
+  (helped, words) = each((0, "all your own work"), (1, "with 1 helping hand"))
+  var player = Player.new(figures.cottage)
+  _ = player.press("h".repeat(helped))
+  for at, mark in figures.cottage.marks { _ = player.walk(at, mark.pose) }
+  expect words_of(player.wait()).contains("The Cottage, {words} Enter")
 }
 
 test "n and p look through the figures, and r starts one again" {
