@@ -51,12 +51,17 @@ fn rotated(a: F64, b: F64, degrees: Int) -> (F64, F64) {
 }
 
 // The screen is 60 from the lamp, and a prop starts at 48.
-fn projected(point: Vec3<F64>, at: Pose) -> Vec2<F64> {
+fn placed(point: Vec3<F64>, at: Pose) -> Vec3<F64> {
   (swiveled_x, z) = rotated(point.x, point.z, 30 * at.swivel)
   (x, y) = rotated(swiveled_x, point.y, 15 * at.turn)
   distance = 48.0 / F64(1.1).pow(F64(at.nearness))
   center = vec2(F64(at.across), F64(at.up)) * distance / 60.0
-  (center + vec2(x, y)) * 60.0 / (distance + z)
+  Vec3.of(center + vec2(x, y), distance + z)
+}
+
+fn projected(point: Vec3<F64>, at: Pose) -> Vec2<F64> {
+  on_stage = placed(point, at)
+  on_stage.xy() * 60.0 / on_stage.z
 }
 
 // Returns the edges of the points' convex hull, counterclockwise.
@@ -91,6 +96,19 @@ test "a shadow ends where the solid's outline is projected" (sample: Sample, at:
   }
 }
 
+test "from overhead, a prop ends at its solid's outline" (sample: Sample, at: Pose) {
+  solid = solid_of(sample)
+  body = Prop { solid, pose: at }.body()
+  edges = outline(surface(solid).map(point => placed(point, at).xz()))
+  middle = placed(vec3(0.0, 0.0, 0.0), at).xz()
+  expect edges.size >= 3
+  for (start, end) in edges {
+    expect body.is_over(start.mix(middle, 0.01))
+    outward = -(end - start).perpendicular().normalize_or_zero()
+    expect not body.is_over(start.mix(end, 0.5) + outward * 0.15)
+  }
+}
+
 test "a shadow swells on every side as its prop nears the lamp" (sample: Sample, at: Pose) {
   if at.nearness == pose.max_nearness { return }
   solid = solid_of(sample)
@@ -104,4 +122,12 @@ test "a ball's shadow is the cone of light that touches it" {
   shadow = Prop { solid: :ball(24.0), pose: Pose { across: 0, up: 0 } }.shadow()
   expect shadow.covers(vec2(15.48, 0.0)) and shadow.covers(vec2(0.0, -15.48))
   expect not shadow.covers(vec2(15.5, 0.0)) and not shadow.covers(vec2(0.0, -15.5))
+}
+
+test "a rocked prop's shadow turns about the pivot, and then rises" {
+  // The shadow is 20 by 2, from (0, 0) to (20, 0). A quarter turn stands it up, and 5 lifts it.
+  lying = Prop { solid: :block(16.0, 1.6, 0.01), pose: Pose { across: 10, up: 0 } }
+  shadow = lying.body().rocked(vec2(0.0, 0.0), 90.0, 5.0).shadow()
+  expect shadow.covers(vec2(0.0, 5.1)) and shadow.covers(vec2(0.0, 24.9))
+  expect not shadow.covers(vec2(0.0, 4.9)) and not shadow.covers(vec2(1.1, 15.0))
 }

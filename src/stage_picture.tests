@@ -55,6 +55,17 @@ test "the selected prop's shadow is marked on the screen" {
   expect extent(pixels_of(frame, [:screen_shade])).0 == 12
 }
 
+test "the beam spreads from the lamp, at the bottom, to the whole width of the screen" {
+  frame = drawn(:ball(1.0), middle)
+  expect pixels_of(frame, [:lamp]).size >= 4
+  expect pixels_of(frame, [:lamp]).all(((column, row)) => 14 <= column <= 17 and row >= 36)
+
+  // The screen is 48 steps wide, and the beam is half as wide at half the distance, in row 20.
+  beam = pixels_of(frame, [:lit, :screen_shade, :beam, :beam_shade])
+  widths = [1, 20].map(row => beam.count(pixel => pixel.1 == row))
+  expect widths == [28, 14]
+}
+
 test "the props are listed, with the selected one's pose" {
   text = drawn(:rod(16.0, 2.0), Pose { ..middle, nearness: 2, turn: 3, swivel: 11 }).text()
   expect ["1 rod", "near 2/8", "turn 45°", "swivel 330°"].all(words => text.contains(words))

@@ -113,6 +113,21 @@ test "a ball's shadow is round in a terminal of any shape" {
   expect width >= 20 and (width - height).abs() <= 1
 }
 
+test "the stage is on the left and the screen on the right, and both follow a move" {
+  var player = Player.new(figures.cottage)
+  (before, after) = (player.press(""), player.press("+++"))
+  for frame in [before, after] {
+    on_stage = pixels_of(frame, [:lamp, :beam])
+    expect not on_stage.is_empty() and on_stage.all(pixel => pixel.0 < 32)
+    on_screen = pixels_of(frame, shadow_inks)
+    expect not on_screen.is_empty() and on_screen.all(pixel => pixel.0 >= 32)
+  }
+
+  for ink in [Ink.selected_prop, :selected_spill] {
+    expect pixels_of(after, [ink]) != pixels_of(before, [ink])
+  }
+}
+
 test "the colors and the meters agree on what's uncovered and what spills" {
   // The tile's shadow is 20 by 20, and it's put 5 to the left of the figure.
   var player = Player.new(lone(:block(16.0, 16.0, 0.01), Pose { across: 5, up: 0 }))
