@@ -29,3 +29,11 @@ test "without color, a line that's one pixel thick still shows" {
   paint(edit frame, :glyphs, square, point => if point.y == y { :spill } else { :lit })
   expect frame.text().lines().first_items(2) == ["xxxxxxxxxx", "··········"]
 }
+
+test Medium.of {
+  :plain      => :glyphs
+  :no_color   => :glyphs
+  :ansi16     => :colors
+  :ansi256    => :colors
+  :true_color => :colors
+}

@@ -21,7 +21,7 @@ table key_for(move: Move) -> Str {
   :swivel_right => "v"
 }
 
-type Player { show: Show, session: ui.Session }
+type Player { show: Show, session: ui.Session, medium: Medium = :colors }
 
 fn Player.new(figure: Figure, size: (Int, Int) = (80, 24)) -> Player {
   Player { show: Show.new([figure]), session: ui.Session.new(size) }
@@ -29,7 +29,7 @@ fn Player.new(figure: Figure, size: (Int, Int) = (80, 24)) -> Player {
 
 fn Player.press(edit self, typed: Str) -> Frame {
   @session.send_keys(typed)
-  @session.render((edit provider) => with ui.View = edit provider { draw(edit @show, :colors) })
+  @session.render((edit provider) => with ui.View = edit provider { draw(edit @show, @medium) })
 }
 
 // Lets time pass until the view has nothing more to show.
@@ -279,6 +279,15 @@ test "a win brings a curtain call, which ends and waits for the player" {
   expect not pixels_of(frame, [:curtain]).is_empty() and frame.text().contains("Encore!")
   expect frame.text().contains("The Cottage, with 2 helping hands")
   expect pixels_of(player.press("r"), [:curtain]).is_empty()
+}
+
+test "without color, the stage, the screen, the meters and the curtain call all use glyphs" {
+  var player = Player { ..Player.new(figures.cottage), medium: :glyphs }
+  backstage = player.press("").text()
+  expect ["**", "222", "XXX", "░░░", "xx spill"].all(glyphs => backstage.contains(glyphs))
+  _ = player.press("hhh")
+  finale = player.wait().text()
+  expect ["▒▒", "███", "==="].all(glyphs => finale.contains(glyphs))
 }
 
 type Choices = List<u8> where it.size <= 40
