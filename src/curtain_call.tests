@@ -1,5 +1,7 @@
 import ./figures { Figure }
 import ./pixels { pixels_of }
+import ./pose { Pose }
+import ./prop { Prop }
 
 fn won(figure: Figure) -> Puzzle {
   var puzzle = Puzzle.new(figure)
@@ -25,6 +27,17 @@ test "each figure moves, and comes to rest as the player left it" {
   at_rest = seen(puzzle, 2500ms, :covered)
   expect seen(puzzle, 3s, :covered) != at_rest
   expect seen(puzzle, ends, :covered) == at_rest
+}
+
+test "the bows are taken by the player's own arrangement, and not by the figure" {
+  // Walking in from the left, the ball wins before it reaches its mark.
+  mark = Prop { solid: :ball(16.0), pose: Pose { across: 0, up: 0 } }
+  figure = Figure { title: "", marks: [mark] }
+  var near_enough = Puzzle.new(figure)
+  for _ in 0..13 { near_enough.move(:lower) }
+  while not near_enough.is_won() { near_enough.move(:right) }
+  expect near_enough.props[0].pose == Pose { across: -1, up: 0 }
+  expect seen(near_enough, ends, :covered)[0].0 < seen(won(figure), ends, :covered)[0].0
 }
 
 test "the roses have all landed by the end" {

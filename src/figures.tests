@@ -3,6 +3,11 @@ import ./judge
 import ./pose { Move, Pose }
 import ./silhouette
 
+test "the figures come in the order that README.md gives" {
+  expect all.map(figure => figure.title).join(", ")
+    == "The Cottage, The Fish, The Cat, The Rabbit, The Teapot, The Sailing Ship"
+}
+
 test "no prop can touch the screen or the lamp" {
   expect all.all(figure => figure.marks.all(mark => mark.solid.radius() <= prop.max_radius))
 }

@@ -28,7 +28,9 @@ test "of two ears on one mark, the selected one is moved" {
 }
 
 test "an ear goes to the nearer of two free marks" {
-  expect choose(marks, with_poses([(2, away), (3, away)]), 2) == Placing { prop: 2, mark: 3 }
+  // The marks are at (2, 9) and (8, 11).
+  (at, mark) = each((away, 3), (Pose { across: 2, up: 20 }, 2), (Pose { across: 5, up: 15 }, 3))
+  expect choose(marks, with_poses([(2, at), (3, away)]), 2) == Placing { prop: 2, mark }
 }
 
 test "a ball that's turned and a rod that's end for end are on their marks" {
