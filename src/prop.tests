@@ -1,6 +1,7 @@
 // Shadows are found by following rays. The model here works the other way: it projects points of
 // the solid's surface from the lamp, and takes the outline around them.
 import math { pi, tau }
+import ./figures
 
 type Sample = block | ball | egg | wedge | leaning_wedge | rod | drum
 
@@ -81,8 +82,8 @@ fn outline(points: [Vec2<F64>]) -> List<(Vec2<F64>, Vec2<F64>)> {
   edges
 }
 
-test "a shadow ends where the solid's outline is projected" (sample: Sample, at: Pose) {
-  prop = Prop { solid: solid_of(sample), pose: at }
+fn expect_shadow_to_match_model(solid: Solid, at: Pose) {
+  prop = Prop { solid, pose: at }
   shadow = prop.shadow()
   edges = outline(surface(prop.solid).map(point => projected(point, at)))
   middle = vec2(F64(at.across), F64(at.up))
@@ -93,6 +94,16 @@ test "a shadow ends where the solid's outline is projected" (sample: Sample, at:
     // The model's curves are made of short chords, which lie a little inside the true ones.
     outward = -(end - start).perpendicular().normalize_or_zero()
     expect not shadow.covers(start.mix(end, 0.5) + outward * 0.15)
+  }
+}
+
+test "a shadow ends where the solid's outline is projected" (sample: Sample, at: Pose) {
+  expect_shadow_to_match_model(solid_of(sample), at)
+}
+
+test "each prop in the show casts its outline's shadow, in any pose" (at: Pose) {
+  for figure in figures.all {
+    for mark in figure.marks { expect_shadow_to_match_model(mark.solid, at) }
   }
 }
 
