@@ -6,6 +6,7 @@ import ./judge { Verdict }
 import ./pose { Move, Pose }
 import ./prop { Prop }
 import ./silhouette
+import ./solid
 import ./stagehand
 
 // Where the props wait at first, around the edge of the screen. Those that are one above another
@@ -57,7 +58,13 @@ pub proof fn the_marks_win(puzzle: Puzzle) {
   claim if identical(puzzle.props, puzzle.figure.marks) { puzzle.is_won() }
 }
 
-pub fn Puzzle.is_won(self) -> Bool { @verdict.is_win() }
+pub fn Puzzle.is_won(self) -> Bool {
+  // The other claims all go by this function, so it's tied to the rule that judge.compare proves.
+  claim result
+    == judge.compare(silhouette.cast_by(@figure.marks), silhouette.cast_by(@props)).is_win()
+
+  @verdict.is_win()
+}
 
 // Does nothing if there's no such prop.
 pub fn Puzzle.select(edit self, at: Size) {
@@ -117,6 +124,10 @@ pub fn Puzzle.ask_for_help(edit self) {
     placing.prop,
     @figure.marks[placing.mark],
   )
+  proof solid.equal_solids_are_identical(
+    @props[placing.prop].solid,
+    @figure.marks[placing.mark].solid,
+  )
   @selected = placing.prop
   @put_selected(@figure.marks[placing.mark].pose)
   prove identical(@props[..], before.with_item_at(placing.prop, @figure.marks[placing.mark]))
@@ -127,6 +138,11 @@ pub fn Puzzle.ask_for_help(edit self) {
 fn one_more(count: Size) -> Size { count + 1 }
 
 fn Puzzle.put_selected(edit self, pose: Pose) {
+  claim identical(@props[..], (old @props).with_item_at(@selected, Prop {
+    ..(old @props)[@selected],
+    pose,
+  }))
+
   @props[@selected].pose = pose
   @verdict = verdict_on(@figure.marks, @props)
 }
