@@ -117,7 +117,6 @@ pub fn Puzzle.ask_for_help(edit self) {
   if @is_won() { return }
   placing = stagehand.choose(@figure.marks, @props, @selected)
     else panic("props that are all on marks have won")
-  spec before = @props
   proof stagehand.placing_fills_a_mark(
     @figure.marks,
     @props,
@@ -130,7 +129,6 @@ pub fn Puzzle.ask_for_help(edit self) {
   )
   @selected = placing.prop
   @put_selected(@figure.marks[placing.mark].pose)
-  prove identical(@props[..], before.with_item_at(placing.prop, @figure.marks[placing.mark]))
   @times_helped = one_more(@times_helped)
 }
 

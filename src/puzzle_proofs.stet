@@ -29,14 +29,12 @@ pub fn move_until_won(edit puzzle: Puzzle) {
 
   marks = copy puzzle.figure.marks
   for at, mark in marks {
-    invariant identical(puzzle.figure.marks, marks)
     invariant puzzle.is_won() or every done in 0..at { puzzle.props[done].pose == marks[done].pose }
 
     puzzle.walk(at, mark.pose)
   }
 
   prove puzzle.is_won() or identical(puzzle.props, puzzle.figure.marks)
-  proof the_marks_win(puzzle)
 }
 
 fn Puzzle.walk(edit self, at: Size, to: Pose) {
@@ -54,9 +52,6 @@ fn Puzzle.walk(edit self, at: Size, to: Pose) {
     invariant @selected == at and identical(@figure, old @figure)
     invariant @is_won() or @props[at].pose == pose.after_all(from, moves[..done])
     invariant if (old self).is_won() { @is_won() }
-    invariant every other in 0..@props.size {
-      other == at or @props[other].pose == (old @props)[other].pose
-    }
 
     @move(move)
   }

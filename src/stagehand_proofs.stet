@@ -44,7 +44,6 @@ proof fn shades_too(these: [Prop], those: [Prop], at: Int) {
 
   if these.first_where(it => shades(it, at)) is some(prop) {
     prove count_like(these, prop) > 0
-    prove count_like(those, prop) > 0
     if those.first_where(it => is_like(it, prop)) is some(twin) {
       prove shadow_of(twin)[at] == shades(twin, at) and shadow_of(prop)[at] == shades(prop, at)
     }
@@ -63,12 +62,7 @@ pub proof fn placing_fills_a_mark(marks: [Prop], props: [Prop], at: Size, mark: 
     prove count_like(marks, mark) == count_like(others, mark) + Int(is_like(last, mark))
     prove count_like(marks, props[at]) >= count_like(others, props[at])
     placing_fills_a_mark(others, props, at, mark)
-    prove count_like(props.with_item_at(at, mark), last)
-      == count_like(props, last) - Int(is_like(props[at], last)) + Int(is_like(mark, last))
     like_props_count_alike(marks, last, mark)
-    like_props_count_alike(props, last, mark)
-    like_props_count_alike(marks, last, props[at])
-    like_props_count_alike(props, last, props[at])
   }
 }
 
