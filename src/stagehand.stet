@@ -31,23 +31,8 @@ pub fn choose(marks: [Prop], props: [Prop], selected: Size) -> Placing? {
 
   // The selected prop comes last here, so it's the one to move if it shares a mark with its twin.
   for offset in reverse 0..props.size {
-    invariant every mark in free_marks { 0 <= mark < marks.size }
-    invariant every at in astray { at < props.size }
     invariant free_marks.size == astray.size + offset
-    invariant every at in astray {
-      every mark in free_marks { not is_like(props[at], marks[mark]) }
-    }
-
-    // The marks that are taken pair off with the props so far that aren't astray.
-    invariant every like: Prop {
-      count_like(marks, like) - count_like_at(marks, free_marks, like)
-        == count_like(in_order[offset..], like) - count_like_at(props, astray, like)
-    }
-
-    invariant every solid: Solid {
-      count_solid(marks, solid) - count_solid_at(marks, free_marks, solid)
-        == count_solid(in_order[offset..], solid) - count_solid_at(props, astray, solid)
-    }
+    invariant are_left_over(marks, free_marks, props, astray, in_order[offset..])
 
     at = (selected + offset) % props.size
     prove props[at] == in_order[offset]
@@ -57,31 +42,10 @@ pub fn choose(marks: [Prop], props: [Prop], selected: Size) -> Placing? {
     }
   }
 
-  prove in_order[0..] == in_order
-  prove every like: Prop { count_like(in_order, like) == count_like(props, like) } by {
-    rotating_keeps_counts(props, selected, like)
-  }
-
-  prove if astray.is_empty() { silhouette.cast_by(props) == silhouette.cast_by(marks) } by {
-    prove every like: Prop { count_like(props, like) == count_like(marks, like) }
-    like_props_cast_one_shadow(marks, props)
-  }
-
+  proof what_is_left_over(marks, free_marks, props, astray, selected)
   prop = try astray.last()
-  proof rotating_keeps_counts(props, selected, props[prop])
-  proof same_solids(marks, props, props[prop].solid)
-  prove count_solid_at(props, astray, props[prop].solid) > 0
-  prove count_solid_at(marks, free_marks, props[prop].solid) > 0
-  prove any mark in free_marks { marks[mark].solid == props[prop].solid }
-  prove count_like_at(props, astray, props[prop]) > 0
-  prove count_like_at(marks, free_marks, props[prop]) == 0
-  prove is_astray(props[prop], marks, props)
-  prove every mark in free_marks { is_free(marks[mark], marks, props) } by {
-    prove count_like_at(marks, free_marks, marks[mark]) > 0
-    prove count_like_at(props, astray, marks[mark]) == 0
-  }
-
   fitting = free_marks.filter(mark => marks[mark].solid == props[prop].solid)
+  prove any mark in free_marks { marks[mark].solid == props[prop].solid }
   prove fitting.size > 0
   nearest = fitting.min_by(mark => distance(props[prop], marks[mark]))
   Placing { prop, mark: nearest else panic("each prop that's astray has left a mark free") }

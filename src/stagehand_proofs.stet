@@ -1,6 +1,75 @@
 // The counting that the stagehand's claims rest on. None of this is built into the program.
 part of stagehand
 
+// The props that have been `seen` pair off with marks that they're like, apart from those that are
+// `astray`. The marks that aren't in a pair are `free`, and no more pairs could be made.
+spec fn are_left_over(
+  marks: [Prop],
+  free: [Int],
+  props: [Prop],
+  astray: [Int],
+  seen: [Prop],
+) -> Bool {
+  (every mark in free { 0 <= mark < marks.size })
+    and (every at in astray { 0 <= at < props.size })
+    and (every at in astray {
+      every mark in free { not is_like(props[at], marks[mark]) }
+    })
+    and (every like: Prop {
+      count_like(marks, like) - count_like_at(marks, free, like)
+        == count_like(seen, like) - count_like_at(props, astray, like)
+    })
+    and every solid: Solid {
+      count_solid(marks, solid) - count_solid_at(marks, free, solid)
+        == count_solid(seen, solid) - count_solid_at(props, astray, solid)
+    }
+}
+
+// What that means once all the props have been seen, beginning with `first`.
+proof fn what_is_left_over(marks: [Prop], free: [Int], props: [Prop], astray: [Int], first: Size) {
+  require props.size == marks.size and first < props.size and free.size == astray.size
+  require every at in 0..props.size { props[at].solid == marks[at].solid }
+  require are_left_over(marks, free, props, astray, props[first..] + props[..first])
+  claim if astray.is_empty() {
+    every at in 0..sample_count {
+      props.any(it => shades(it, at)) == marks.any(it => shades(it, at))
+    }
+  }
+
+  claim every at in astray { is_astray(props[at], marks, props) }
+  claim every at in astray {
+    any mark in free { marks[mark].solid == props[at].solid }
+  }
+
+  claim every mark in free { is_free(marks[mark], marks, props) }
+
+  prove every like: Prop {
+    count_like(props[first..] + props[..first], like) == count_like(props, like)
+  } by {
+    rotating_keeps_counts(props, first, like)
+  }
+
+  if astray.is_empty() { like_props_cast_one_shadow(marks, props) }
+  prove every at in astray { is_astray(props[at], marks, props) } by {
+    prove count_like_at(props, astray, props[at]) > 0
+    prove count_like_at(marks, free, props[at]) == 0
+  }
+
+  prove every at in astray {
+    any mark in free { marks[mark].solid == props[at].solid }
+  } by {
+    rotating_keeps_counts(props, first, props[at])
+    same_solids(marks, props, props[at].solid)
+    prove count_solid_at(props, astray, props[at].solid) > 0
+    prove count_solid_at(marks, free, props[at].solid) > 0
+  }
+
+  prove every mark in free { is_free(marks[mark], marks, props) } by {
+    prove count_like_at(marks, free, marks[mark]) > 0
+    prove count_like_at(props, astray, marks[mark]) == 0
+  }
+}
+
 spec fn count_like_at(props: [Prop], positions: [Int], like: Prop) -> Int {
   positions.count(at => props.get(at) is some(it) and is_like(it, like))
 }
