@@ -45,13 +45,10 @@ proof fn what_is_left_over(marks: [Prop], free: [Int], props: [Prop], astray: [I
 
   prove every like: Prop {
     count_like(props[first..] + props[..first], like) == count_like(props, like)
-  } by {
-    rotating_keeps_counts(props, first, like)
   }
 
   if astray.is_empty() { like_props_cast_one_shadow(marks, props) }
   prove every at in astray { is_astray(props[at], marks, props) } by {
-    prove count_like_at(props, astray, props[at]) > 0
     prove count_like_at(marks, free, props[at]) == 0
   }
 
@@ -65,7 +62,6 @@ proof fn what_is_left_over(marks: [Prop], free: [Int], props: [Prop], astray: [I
   }
 
   prove every mark in free { is_free(marks[mark], marks, props) } by {
-    prove count_like_at(marks, free, marks[mark]) > 0
     prove count_like_at(props, astray, marks[mark]) == 0
   }
 }
@@ -129,7 +125,6 @@ pub proof fn placing_fills_a_mark(marks: [Prop], props: [Prop], at: Size, mark: 
   if marks.last() is some(last) {
     others = marks[..marks.size - 1]
     prove count_like(marks, mark) == count_like(others, mark) + Int(is_like(last, mark))
-    prove count_like(marks, props[at]) >= count_like(others, props[at])
     placing_fills_a_mark(others, props, at, mark)
     like_props_count_alike(marks, last, mark)
   }
