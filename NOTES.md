@@ -14,12 +14,13 @@ None.
 
 ## Other rules
 - A character cell is taken to be twice as tall as it's wide.
+- Without color, a cell shows only one of its two pixels, and prefers shadow to figure and figure to bare screen. So a sliver that's uncovered may not show, though the meter counts it.
 - A prop that's brought nearer heads straight for the lamp, so its shadow swells where it is, by about a tenth at each of eight steps.
 - A prop's center can't leave the beam. Any shadow that falls beyond the screen's edge isn't seen, and isn't judged.
 - A win is noticed at once, even partway through a stride, and the props then stay put until the figure is restarted.
 - Props pass through each other, so no move and no help is ever blocked by another prop.
 - Help may be asked for again and again, and places one prop each time. The curtain call says how often it was asked for.
-- Help places the selected prop, or the next one if that's already in place, and selects it. Props of the same shape and size may take each other's places.
+- Help places the selected prop, or the next one if that's already in place, and selects it. Props of the same shape and size may take each other's places, and one that's placed goes to the nearest that's free.
 - Any figure can be played at any time, and keeps its arrangement while another is on the stage. Coming back to one that's been made replays its curtain call, and restarting it gives up its star.
 - Enter skips the figures that have been made, until they all have.
 - Ctrl-C exits with 130, and having no terminal exits with 1.

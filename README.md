@@ -26,16 +26,26 @@ On the left is the stage from overhead, with the lamp at the bottom. On the righ
 You win when no more than 10% of the figure is uncovered, the spill is no more than 10% of the figure's area, and no part of the figure or the shadow is more than two steps, across or up, from the other. So the rabbit's tail needs shadow on it or close to it, but any prop may cast that. You don't always need every prop: the cat can be made with an ear hidden in its head, and the ship with its mast hidden in its hull, if other props are moved to make up for them.
 
 ## What's proved
-- The rule for a win is exactly the one above, applied to a grid of 96 by 80 points of the screen. A shadow whose area is more than a tenth larger or smaller than the figure's never wins, and a perfect match always does.
-- The verdict is always the one for the props as they stand, and any two arrangements that shade the same points get the same verdict.
-- Every figure can be made. You always have the figure's own props, the moves can take a prop from any pose to any other, and the arrangement that the figure was drawn from wins.
-- A move changes no prop but the selected one, and help changes no more than one. After a win, neither changes any.
+A *mark* is a pose that one of a figure's props had when the figure was drawn.
+
+- **The rule for a win** is exactly the one above, applied to a grid of 96 by 80 points of the screen. A shadow whose area is more than a tenth larger or smaller than the figure's never wins, and a perfect match always does.
+- **Only the shadow counts.** A figure is won just when the props, as they stand, meet that rule. Any two arrangements that shade the same points get the same verdict, and a point is shaded just when some prop shades it. Which points one prop shades is only tested.
+- **The amounts** that the judge reports as uncovered and as spill are the true counts of those points, and a percentage is rounded up. Showing them on the meters is only tested.
+- **Every figure can be made.** You always have the figure's own props, and from any arrangement there are moves that win. Which key makes which move, and which way it goes, is only tested.
+- **A move** changes no prop but the selected one. After a win, neither a move nor help changes any.
+- **Help** takes one prop that wasn't in place to a free mark of its own shape and size, and leaves the others. From any arrangement, asking wins in at most one request for each prop. It can't panic, unless its count of requests passes 2^56. A mark is free if fewer props are on it than there are marks just like it. That no figure has two such marks, and which prop and which free mark help prefers, are only tested.
+- **Nothing hurries you.** Until the figure on the stage is made, the view changes nothing in the game unless a key is pressed. That the picture stays still too is only tested.
+- **The other figures** keep their arrangements while you play or restart one, or go to another. Going on after a win always comes to a figure that hasn't been made, if there is one.
+
+The proofs take Stet's libraries on trust, and suppose that memory doesn't run out.
 
 ## What's only tested
-- That shadows are right. They're compared with a separate projection of each solid's outline, in generated poses, and they swell toward the lamp.
-- That help picks a fitting place, and wins within one request for each prop.
-- That each figure fits on the screen, and isn't won if one prop is left out while the others stay on their marks, which are the poses that it was drawn from.
-- The keys, the colors, the meters, the overhead view and the curtain call, that a round shadow is drawn round, and that nothing changes while you think.
+- That shadows are right. Those of seven sample solids and of every prop in the show are compared with a separate projection of their outlines, in generated poses. The samples' shadows swell toward the lamp.
+- That the colors are true. In generated arrangements, each pixel has the color that's described above, and the colored areas are the ones that the judge counts. A round shadow is drawn round.
+- That each figure fits on the screen, and isn't won if one prop is left out while the others stay on their marks.
+- That the terminal's size doesn't change a verdict.
+- The overhead view: each sample's outline, which prop hides which, the beam and the list of props.
+- The keys, the meters, the advice, the curtain call, drawing without color, and putting the terminal back.
 
 Indexes and arithmetic that aren't proved safe are checked as the program runs.
 
@@ -47,5 +57,6 @@ Indexes and arithmetic that aren't proved safe are checked as the program runs.
 | silhouette, judge | The shadow as a grid, and the rule for a win |
 | figures | The six figures |
 | puzzle, stagehand, show | One attempt at a figure, the help, and the order of play |
+| puzzle_proofs, stagehand_proofs | The proofs that moves and help lead to a win |
 | picture, screen_picture, stage_picture, curtain_call | Square pixels, and the three pictures |
 | keys, view, main | The keys, the layout and the terminal |
