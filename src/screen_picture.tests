@@ -49,6 +49,19 @@ test "each part of the screen has the color, or the glyph, that the player is to
   expect drawn(two_tiles(), :glyphs, (48, 20)).text().lines()[row / 2].char_list()[column] == glyph
 }
 
+test "without color, a gap between the cottage's roof and its walls shows" {
+  var puzzle = Puzzle.new(figures.cottage)
+  for at in [1, 0] {
+    puzzle.select(at)
+    puzzle.ask_for_help()
+  }
+
+  // The walls are 22 steps wide. The gap is the lower pixel of a cell whose upper one is the roof.
+  puzzle.move(:lower)
+  expect colors_of(drawn(puzzle, :colors, (48, 20)))[21][13..35].all(color => color == pale_blue)
+  expect drawn(puzzle, :glyphs, (48, 20)).text().lines()[10].contains("████{"▀".repeat(22)}████")
+}
+
 test "the screen's six colors all differ on a terminal that only has sixteen" {
   inks: List<Ink> = [:lit, :uncovered, :covered, :spill, :selected_covered, :selected_spill]
   sent = inks.map(ink => {
