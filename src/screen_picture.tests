@@ -127,3 +127,39 @@ test "the colors show the very areas that are judged" (
   expect pixels_of(frame, [:spill, :selected_spill]).size == verdict.spilled
   expect pixels_of(frame, [:uncovered, :covered, :selected_covered]).size == verdict.figure_area
 }
+
+// What a player can tell from a cell, without color.
+data Reading { is_bare: Bool, is_shaded: Bool, spills: Bool }
+
+table reading_of(glyph: Char) -> Reading? {
+  '·'        => Reading { is_bare: false, is_shaded: false, spills: false }
+  '░'        => Reading { is_bare: true, is_shaded: false, spills: false }
+  '█' or '▓' => Reading { is_bare: false, is_shaded: true, spills: false }
+  '▀' or '▄' => Reading { is_bare: true, is_shaded: true, spills: false }
+  'x' or 'X' => Reading { is_bare: false, is_shaded: true, spills: true }
+  '%'        => Reading { is_bare: true, is_shaded: true, spills: true }
+  else       => none
+}
+
+test "without color, no cell hides bare figure, shadow or spill" (
+  level: Level,
+  poses: [Pose; 7],
+  selected: u8,
+) {
+  puzzle = scattered(level, poses, selected)
+  colors = colors_of(drawn(puzzle, :colors, (48, 20)))
+  for row, line in drawn(puzzle, :glyphs, (48, 20)).text().lines() {
+    for column, glyph in line.char_list() {
+      (upper, lower) = (colors[2 * row][column], colors[2 * row + 1][column])
+      expect reading_of(glyph) == Reading {
+        is_bare: [upper, lower].has(pale_blue),
+        is_shaded: [upper, lower].any(color => [black, purple, red, orange].has(color)),
+        spills: [upper, lower].any(color => [red, orange].has(color)),
+      }
+
+      // A half block is on the side that's in shadow.
+      if glyph == '▀' { expect lower == pale_blue }
+      if glyph == '▄' { expect upper == pale_blue }
+    }
+  }
+}
