@@ -14,7 +14,6 @@ None.
 
 ## Other rules
 - A character cell is taken to be twice as tall as it's wide.
-- Without color, a cell shows only one of its two pixels, and prefers shadow to figure and figure to bare screen. So a sliver that's uncovered may not show, though the meter counts it.
 - A prop that's brought nearer heads straight for the lamp, so its shadow swells where it is, by about a tenth at each of eight steps.
 - A prop's center can't leave the beam. Any shadow that falls beyond the screen's edge isn't seen, and isn't judged.
 - A win is noticed at once, even partway through a stride, and the props then stay put until the figure is restarted.

@@ -9,6 +9,8 @@ It's best at 80 by 24 or larger, with 256 colors. With `NO_COLOR` set, it draws 
 ## Playing
 On the left is the stage from overhead, with the lamp at the bottom. On the right is the screen. The figure is pale blue where it's still uncovered, and the shadow is black where it covers the figure and red where it spills. The selected prop's shadow is purple, and orange where it spills.
 
+Without color, the figure is `░` where it's uncovered, and the shadow is `█` on the figure and `x` where it spills, or `▓` and `X` for the selected prop. A cell that's half uncovered is `▀` or `▄` if its other half is covered, and `%` if that spills.
+
 | Key | What it does |
 |-|-|
 | Tab, Shift-Tab, 1 to 7 | Selects a prop |
@@ -41,7 +43,7 @@ The proofs take Stet's libraries on trust, and suppose that memory doesn't run o
 
 ## What's only tested
 - That shadows are right. Those of seven sample solids and of every prop in the show are compared with a separate projection of their outlines, in generated poses. The samples' shadows swell toward the lamp.
-- That the colors are true. In generated arrangements, each pixel has the color that's described above, and the colored areas are the ones that the judge counts. A round shadow is drawn round.
+- That the colors are true. In generated arrangements, each pixel has the color that's described above, and the colored areas are the ones that the judge counts. Without color, no cell hides what's uncovered, shaded or spilled in it. A round shadow is drawn round.
 - That each figure fits on the screen, and isn't won if one prop is left out while the others stay on their marks.
 - That the terminal's size doesn't change a verdict.
 - The overhead view: each sample's outline, which prop hides which, the beam and the list of props.

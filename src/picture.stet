@@ -4,14 +4,14 @@ import colors { ColorSupport }
 import vectors { Vec2, vec2 }
 import extra/tui { Color, Frame, Style }
 
-// Where there's no color, a cell shows the glyph of whichever of its two inks comes later here.
+// Where there's no color, an ink that comes later here hides an earlier one (see `glyph_for`).
 pub table Ink      | color: Color   | glyph: Str {
   dark             | :numbered(232) | " "
   lit              | :numbered(230) | "·"
   uncovered        | :numbered(152) | "░"
   covered          | :numbered(235) | "█"
-  spill            | :numbered(131) | "x"
   selected_covered | :numbered(55)  | "▓"
+  spill            | :numbered(131) | "x"
   selected_spill   | :numbered(202) | "X"
   beam             | :numbered(94)  | "·"
   beam_shade       | :numbered(236) | " "
@@ -45,7 +45,7 @@ pub fn Medium.of(support: ColorSupport) -> Medium {
 // Returns what to put in a cell that has these two pixels.
 fn Medium.cell(self, upper: Ink, lower: Ink) -> (Str, Style) {
   match self {
-    :glyphs => (if Int(upper) > Int(lower) { upper.glyph } else { lower.glyph }, Style {})
+    :glyphs => (glyph_for(upper, lower), Style {})
 
     // Some fonts leave gaps around a block, so a cell of one color is drawn as a space.
     :colors => (
@@ -53,6 +53,19 @@ fn Medium.cell(self, upper: Ink, lower: Ink) -> (Str, Style) {
       Style { color: upper.color, background: lower.color },
     )
   }
+}
+
+// The player has to see both bare figure and shadow, so a cell with both has a glyph of its own.
+table glyph_for(upper: Ink, lower: Ink) -> Str {
+  :covered or :selected_covered | :uncovered                    => "▀"
+  :uncovered                    | :covered or :selected_covered => "▄"
+  :spill or :selected_spill     | :uncovered                    => "%"
+  :uncovered                    | :spill or :selected_spill     => "%"
+  _                             | _                             => later_of(upper, lower).glyph
+}
+
+fn later_of(a: Ink, b: Ink) -> Ink {
+  if Int(a) > Int(b) { a } else { b }
 }
 
 // The rectangle that a picture has to show, in the units of what it shows. Its y axis points up.
