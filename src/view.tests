@@ -202,6 +202,13 @@ test "it says so when the only fault is a part that sticks out" {
   expect player.walk(1, middle).text().contains("Bravo!")
 }
 
+test "a blob that smothers the figure is told that it spills, and not to cover the figure" {
+  var player = Player.new(figures.cottage)
+  words = words_of(player.press("1h++++2h++++3h"))
+  expect words.contains("uncovered 0% ██ spill 84%")
+  expect words.contains("Too much shadow spills outside.") and not words.contains("Cover the")
+}
+
 test "nothing changes while the player thinks" {
   var player = Player.new(figures.rabbit)
   before = player.press("+x").runs()
