@@ -70,8 +70,14 @@ fn pictures(medium: Medium, puzzle: Puzzle) {
 }
 
 fn advice(show: Show) -> Str {
-  verdict = show.puzzle().verdict
-  if show.is_complete() { return "Bravo! That's the whole show." }
+  if show.is_complete() {
+    "Bravo! That's the whole show."
+  } else {
+    advice_on(show.puzzle().verdict)
+  }
+}
+
+fn advice_on(verdict: Verdict) -> Str {
   if verdict.is_win() { return "Bravo!" }
   if not verdict.is_close_in_area() { return "Cover the faint figure with shadow." }
   if verdict.misses_a_part {

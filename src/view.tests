@@ -209,6 +209,26 @@ test "a blob that smothers the figure is told that it spills, and not to cover t
   expect words.contains("Too much shadow spills outside.") and not words.contains("Cover the")
 }
 
+test "the advice is always true of the shadow" {
+  verdict = Verdict {
+    figure_area: 1000,
+    uncovered: each(0, 100, 101, 1000),
+    spilled: each(0, 100, 101, 3000),
+    misses_a_part: each(false, true),
+    has_a_stray_part: each(false, true),
+  }
+
+  is_close = verdict.uncovered <= 100 and verdict.spilled <= 100
+  expect match advice_on(verdict) {
+    "Cover the faint figure with shadow." => verdict.uncovered > 100
+    "Too much shadow spills outside." => verdict.spilled > 100
+    "Nearly! One part is still bare." => is_close and verdict.misses_a_part
+    "Nearly! One part sticks out." => is_close and verdict.has_a_stray_part
+    "Bravo!" => verdict.is_win()
+    else => false
+  }
+}
+
 test "nothing changes while the player thinks" {
   var player = Player.new(figures.rabbit)
   before = player.press("+x").runs()
