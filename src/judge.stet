@@ -17,9 +17,12 @@ pub data Verdict {
   has_a_stray_part: Bool,
 }
 
-pub fn Verdict.is_close_in_area(self) -> Bool {
-  max(@uncovered, @spilled) * 100 <= @figure_area * tolerance_percent
+// Whether this much may be uncovered, or may spill.
+pub fn Verdict.is_small(self, amount: Size) -> Bool {
+  amount * 100 <= @figure_area * tolerance_percent
 }
+
+pub fn Verdict.is_close_in_area(self) -> Bool { @is_small(@uncovered) and @is_small(@spilled) }
 
 pub fn Verdict.is_win(self) -> Bool {
   @is_close_in_area() and not @misses_a_part and not @has_a_stray_part

@@ -79,7 +79,8 @@ fn advice(show: Show) -> Str {
 
 fn advice_on(verdict: Verdict) -> Str {
   if verdict.is_win() { return "Bravo!" }
-  if not verdict.is_close_in_area() { return "Cover the faint figure with shadow." }
+  if not verdict.is_small(verdict.uncovered) { return "Cover the faint figure with shadow." }
+  if not verdict.is_small(verdict.spilled) { return "Too much shadow spills outside." }
   if verdict.misses_a_part {
     "Nearly! One part is still bare."
   } else {
