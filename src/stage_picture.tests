@@ -1,4 +1,5 @@
-import extra/tui { Color }
+import colors { ColorSupport }
+import extra/tui { Color, Run }
 import ./figures { Figure }
 import ./pixels { colors_of, extent, pixels_of }
 import ./pose { Pose }
@@ -130,4 +131,15 @@ test "each prop has a color of its own, in the picture and in the list" {
   }
 
   expect colors.size == 7
+}
+
+// Returns what a terminal is sent for something of this ink.
+fn sent(ink: Ink, palette: ColorSupport) -> Text {
+  tui.format_runs([Run { text: "▀", style: Style { color: ink.color } }], palette)
+}
+
+test "the rabbit's two balls differ on a terminal that only has sixteen colors" {
+  var puzzle = Puzzle.new(figures.rabbit)
+  puzzle.select(1)
+  expect sent(ink_of(puzzle, 0), :ansi16) != sent(ink_of(puzzle, 4), :ansi16)
 }
