@@ -143,3 +143,9 @@ test "the rabbit's two balls differ on a terminal that only has sixteen colors" 
   puzzle.select(1)
   expect sent(ink_of(puzzle, 0), :ansi16) != sent(ink_of(puzzle, 4), :ansi16)
 }
+
+test "in every palette, a prop differs from the others and from whatever it stands on" {
+  palette = each(ColorSupport.ansi16, :ansi256, :true_color)
+  inks = prop_inks[..] + [:selected_prop, each(Ink.beam, :beam_shade, :dark)]
+  expect Set.of(inks.map(ink => sent(ink, palette))).size == inks.size
+}
