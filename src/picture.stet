@@ -21,7 +21,7 @@ pub table Ink      | color: Color   | glyph: Str {
   prop_2           | :numbered(114) | "2"
   prop_3           | :numbered(75)  | "3"
   prop_4           | :numbered(222) | "4"
-  prop_5           | :numbered(211) | "5"
+  prop_5           | :numbered(231) | "5"
   prop_6           | :numbered(44)  | "6"
   prop_7           | :numbered(250) | "7"
   selected_prop    | :numbered(177) | "█"
