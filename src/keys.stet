@@ -45,13 +45,16 @@ pub const won_legend: List<(Text, Text)> = [
 ]
 
 pub fn handle(edit show: Show) {
+  claim show.keeps_the_others_of(old show)
+
+  // The keys that change a figure come before those that go to another.
+  if ui.is_pressed(:char('r')) { show.restart_figure() }
   if show.puzzle().is_won() {
     if ui.is_pressed(:enter) { show.go_on() }
   } else {
     show.edit_puzzle((edit puzzle) => handle_props(edit puzzle))
   }
 
-  if ui.is_pressed(:char('r')) { show.restart_figure() }
   if ui.is_pressed(:char('n')) { show.next_figure() }
   if ui.is_pressed(:char('p')) { show.previous_figure() }
   if ui.is_pressed(:char('q')) { ui.quit() }

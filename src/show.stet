@@ -23,7 +23,7 @@ pub fn Show.puzzle(self) -> read Puzzle { @puzzles[@current] }
 
 pub fn Show.edit_puzzle(edit self, change: fn(edit Puzzle)) {
   proved require not @puzzle().is_won()
-  claim keeps_the_others(old self, self)
+  claim @current == old @current and @keeps_the_others_of(old self)
 
   change(edit @puzzles[@current])
 }
@@ -37,7 +37,7 @@ pub fn Show.applaud(edit self, time: Duration) {
 }
 
 pub fn Show.restart_figure(edit self) {
-  claim keeps_the_others(old self, self)
+  claim @current == old @current and @keeps_the_others_of(old self)
 
   @puzzles[@current] = Puzzle.new(@puzzle().figure)
   @applause = 0s
@@ -72,11 +72,9 @@ pub fn Show.go_on(edit self) {
   }
 }
 
-// The same figure is on the stage, and the others are as they were.
-spec fn keeps_the_others(before: Show, after: Show) -> Bool {
-  after.current == before.current
-    and after.puzzles.size == before.puzzles.size
-    and every at in 0..before.puzzles.size {
-      at == before.current or identical(after.puzzles[at], before.puzzles[at])
-    }
+// Every figure is as it was `before`, apart from the one that was on the stage then.
+pub spec fn Show.keeps_the_others_of(self, before: Show) -> Bool {
+  @puzzles.size == before.puzzles.size and every at in 0..before.puzzles.size {
+    at == before.current or identical(@puzzles[at], before.puzzles[at])
+  }
 }

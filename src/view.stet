@@ -19,6 +19,9 @@ pub fn draw(edit show: Show, medium: Medium) {
   // Nothing hurries the player.
   claim ui.is_pressed returned true or (old show).puzzle().is_won() or identical(show, old show)
 
+  // Whatever is pressed, the figures that weren't on the stage stay as they were.
+  claim show.keeps_the_others_of(old show)
+
   keys.handle(edit show)
   if show.puzzle().is_won() and show.applause < curtain_call.ends and ui.every("applause", beat) {
     show.applaud(beat)

@@ -290,6 +290,15 @@ test "n and p look through the figures, and r starts one again" {
   expect player.press("r").runs() == start
 }
 
+test "r starts only the figure on the stage again, before a win or after one" {
+  var player = Player { show: Show.new(figures.all), session: ui.Session.new((80, 24)) }
+  _ = player.press("hhhnhn" + each("+", "hhhhhh"))
+  var expected = copy player.show.puzzles
+  expected[2] = Puzzle.new(figures.cat)
+  expect player.press("r").text().contains("★☆☆☆☆☆  3/6  The Cat")
+  expect player.show.puzzles == expected
+}
+
 test "a win brings a curtain call, which ends and waits for the player" {
   var player = Player.new(figures.cottage)
   _ = player.walk(0, figures.cottage.marks[0].pose)
