@@ -193,6 +193,12 @@ test "it says why a shadow that's close in area doesn't win" {
   expect player.press("").text().contains("One part is still bare")
 }
 
+test "a figure that's nearly made has no star yet" {
+  var player = Player.new(figures.fish)
+  expect words_of(player.press("hhh")).starts_with("☆ 1/1 The Fish Nearly!")
+  expect words_of(player.press("h")).starts_with("★ 1/1 The Fish Bravo!")
+}
+
 test "it says so when the only fault is a part that sticks out" {
   // The ball's mark is inside the tile's, so nothing is bare while the ball waits in the wings.
   middle = Pose { across: 0, up: 0 }
