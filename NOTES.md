@@ -1,7 +1,8 @@
 # Notes
 
 ## Open questions about the spec
-None.
+- **Should a small terminal be refused?** The spec gives no size, so the game plays at any. Below 80 by 24, though, the words in the overhead view cover the props and each other, and a thin part can fall between pixels: at 50 by 16 the ship's mast isn't drawn, though it's still judged. The alternative is to ask for a larger window.
+- **Should capital letters work as keys?** They do nothing now, so with Caps Lock on, the player can't turn a prop, ask for help or quit with q. The alternative is to take Z as z, and so on.
 
 ## Rules that must always hold
 1. I can make every figure with the props and the keys that I'm given, whatever I've done so far.
@@ -14,6 +15,8 @@ None.
 
 ## Other rules
 - A character cell is taken to be twice as tall as it's wide.
+- A pixel shows what's at its center, and at 80 by 24 it's one step wide. So a sliver that's thinner than that may not show, though the meter counts it.
+- While too much is uncovered, the advice is to cover the figure. After that it speaks of too much spill, then of a bare part, and then of one that sticks out.
 - A prop that's brought nearer heads straight for the lamp, so its shadow swells where it is, by about a tenth at each of eight steps.
 - A prop's center can't leave the beam. Any shadow that falls beyond the screen's edge isn't seen, and isn't judged.
 - A win is noticed at once, even partway through a stride, and the props then stay put until the figure is restarted.

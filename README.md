@@ -30,14 +30,14 @@ You win when no more than 10% of the figure is uncovered, the spill is no more t
 ## What's proved
 A *mark* is a pose that one of a figure's props had when the figure was drawn.
 
-- **The rule for a win** is exactly the one above, applied to a grid of 96 by 80 points of the screen. A shadow whose area is more than a tenth larger or smaller than the figure's never wins, and a perfect match always does.
+- **The rule for a win** is exactly the one above, applied to a grid of points. A shadow whose area is more than a tenth larger or smaller than the figure's never wins, and a perfect match always does. That the grid covers the screen evenly, with 96 by 80 points, is only tested.
 - **Only the shadow counts.** A figure is won just when the props, as they stand, meet that rule. Any two arrangements that shade the same points get the same verdict, and a point is shaded just when some prop shades it. Which points one prop shades is only tested.
 - **The amounts** that the judge reports as uncovered and as spill are the true counts of those points, and a percentage is rounded up. Showing them on the meters is only tested.
 - **Every figure can be made.** You always have the figure's own props, and from any arrangement there are moves that win. Which key makes which move, and which way it goes, is only tested.
 - **A move** changes no prop but the selected one. After a win, neither a move nor help changes any.
 - **Help** takes one prop that wasn't in place to a free mark of its own shape and size, and leaves the others. From any arrangement, asking wins in at most one request for each prop. It can't panic, unless its count of requests passes 2^56. A mark is free if fewer props are on it than there are marks just like it. That no figure has two such marks, and which prop and which free mark help prefers, are only tested.
 - **Nothing hurries you.** Until the figure on the stage is made, the view changes nothing in the game unless a key is pressed. That the picture stays still too is only tested.
-- **The other figures** keep their arrangements while you play or restart one, or go to another. Going on after a win always comes to a figure that hasn't been made, if there is one.
+- **The other figures** keep their arrangements: no key changes a figure that isn't on the stage. Going on after a win always comes to a figure that hasn't been made, if there is one. That Enter goes on, that leaving a figure keeps its own arrangement, and that r puts its props back are only tested.
 
 The proofs take Stet's libraries on trust, and suppose that memory doesn't run out.
 
@@ -46,7 +46,7 @@ The proofs take Stet's libraries on trust, and suppose that memory doesn't run o
 - That the colors are true. In generated arrangements, each pixel has the color that's described above, and the colored areas are the ones that the judge counts. Without color, no cell hides what's uncovered, shaded or spilled in it. A round shadow is drawn round.
 - That each figure fits on the screen, and isn't won if one prop is left out while the others stay on their marks.
 - That the terminal's size doesn't change a verdict.
-- The overhead view: each sample's outline, which prop hides which, the beam and the list of props.
+- The overhead view: each sample's outline, which prop hides which, the props' colors, the beam and the list of props.
 - The keys, the meters, the advice, the curtain call, drawing without color, and putting the terminal back.
 
 Indexes and arithmetic that aren't proved safe are checked as the program runs.
