@@ -41,7 +41,14 @@ fn play(columns: tui.Dimension, rows: tui.Dimension) {
   walls = "1" + right.repeat(16) + down.repeat(21) + "++++"
   roof = "2" + left.repeat(11) + up.repeat(17) + "+"
   chimney = "3zzzzzz+" + left.repeat(8) + down.repeat(7)
-  terminal.add((walls + roof + chimney).bytes)
+
+  // Nothing is drawn until a burst of keys is over, so each prop has a burst of its own.
+  for (keys, shown) in [(walls, "near 4/8"), (roof, "near 2/8")] {
+    terminal.add(keys.bytes)
+    wait_for(terminal, edit screen, shown)
+  }
+
+  terminal.add(chimney.bytes)
   wait_for(terminal, edit screen, "The Cottage, all your own work")
 
   terminal.add("\rhhhhhhh".repeat(5).bytes)
