@@ -24,6 +24,15 @@ test "Ctrl-C isn't a success" {
   expect main() == 130
 }
 
+test "q and Ctrl-C quit from the notice in a small window, and the terminal is put back" {
+  run_as_written()
+  (typed, code) = each(("q", 0), ("\x03", 130))
+  (Terminal.columns, Terminal.rows) = (50, 16)
+  Stdin.after(1s, typed)
+  expect main() == code and Terminal.mode is :normal
+  expect Stdout.out.contains("Make the window") and not Stdout.out.contains("The Cottage")
+}
+
 test "the terminal is put back after SIGTERM" {
   run_as_written()  // If the signal were lost, the program would rightly keep running.
   Signals.after(1s, :term)

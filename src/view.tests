@@ -27,6 +27,10 @@ fn Player.new(figure: Figure, size: (Int, Int) = (80, 24)) -> Player {
   Player { show: Show.new([figure]), session: ui.Session.new(size) }
 }
 
+fn Player.of_whole_show(size: (Int, Int) = (80, 24)) -> Player {
+  Player { show: Show.new(figures.all), session: ui.Session.new(size) }
+}
+
 fn Player.press(edit self, typed: Str) -> Frame {
   @session.send_keys(typed)
   @session.render((edit provider) => with ui.View = edit provider { draw(edit @show, @medium) })
@@ -39,6 +43,24 @@ fn Player.wait(edit self) -> Frame {
     _ = @press("")
   }
 
+  @press("")
+}
+
+// Lets this much time pass, and draws whenever the view has asked to.
+fn Player.wait_for(edit self, time: Duration) -> Frame {
+  var left = time
+  while @session.next_timeout() is some(wait) and wait <= left {
+    @session.advance(wait)
+    left -= wait
+    _ = @press("")
+  }
+
+  @session.advance(left)
+  @press("")
+}
+
+fn Player.resize(edit self, size: (Int, Int)) -> Frame {
+  @session.resize(size)
   @press("")
 }
 
@@ -257,7 +279,7 @@ test "h places the selected prop, and leaves the others" {
 }
 
 test "Enter goes on only after a win, until the whole show is done" {
-  var player = Player { show: Show.new(figures.all), session: ui.Session.new((80, 24)) }
+  var player = Player.of_whole_show()
   expect player.press("\r").text().contains("☆☆☆☆☆☆  1/6  The Cottage")
   expect player.press("hhh\r").text().contains("★☆☆☆☆☆  2/6  The Fish")
   text = player.press("hhhhhhh\r".repeat(5)).text()
@@ -265,7 +287,7 @@ test "Enter goes on only after a win, until the whole show is done" {
 }
 
 test "Enter passes over a figure that's been made" {
-  var player = Player { show: Show.new(figures.all), session: ui.Session.new((80, 24)) }
+  var player = Player.of_whole_show()
   expect player.press("nhhhhphhh\r").text().contains("★★☆☆☆☆  3/6  The Cat")
 }
 
@@ -289,7 +311,7 @@ test "the curtain call says how often the player was helped" {
 }
 
 test "n and p look through the figures, and r starts one again" {
-  var player = Player { show: Show.new(figures.all), session: ui.Session.new((80, 24)) }
+  var player = Player.of_whole_show()
   start = player.press("").runs()
   expect player.press("hnnn").text().contains("The Rabbit")
   expect player.press("ppp").runs() != start
@@ -297,7 +319,7 @@ test "n and p look through the figures, and r starts one again" {
 }
 
 test "r starts only the figure on the stage again, before a win or after one" {
-  var player = Player { show: Show.new(figures.all), session: ui.Session.new((80, 24)) }
+  var player = Player.of_whole_show()
   _ = player.press("hhhnhn" + each("+", "hhhhhh"))
   var expected = copy player.show.puzzles
   expected[2] = Puzzle.new(figures.cat)
@@ -359,4 +381,50 @@ test "whatever keys are pressed, time alone changes nothing before a win" (choic
     later = player.press("")
     if not player.show.puzzle().is_won() { expect later.runs() == frame.runs() }
   }
+}
+
+fn notice_for(size: (Int, Int)) -> Text {
+  "Make the window at least 72 by 22. It's {size.0} by {size.1} now. q quits."
+}
+
+test "a small window shows only a notice, with its present size" {
+  var player = Player.of_whole_show((50, 16))
+  expect words_of(player.press("p1h2h3h5h6h7h"))
+    == "Make the window at least 72 by 22. It's 50 by 16 now. q quits."
+  for size in [(71, 22), (72, 21)] { expect words_of(player.resize(size)) == notice_for(size) }
+  _ = player.press("q")
+  expect player.session.has_quit()
+}
+
+test "in the smallest windows, the ship's mast shows and the words can be read" {
+  var player = Player.of_whole_show(each((72, 22), (80, 23)))
+  frame = player.press("p1h2h3h5h6h7h")
+  words = words_of(frame)
+  expect words.contains("uncovered 11% ██ spill 3%") and not words.contains("Make the window")
+  (width, height) = extent(pixels_of(frame, [:uncovered]))
+  expect width <= 2 and height >= 20
+  props = ["1 block", "2 wedge", "3 wedge", "4 rod", "5 wedge", "6 wedge", "7 wedge"]
+  expect props.all(prop => words.contains(prop))
+  expect ["near 0/8", "turn 270°", "swivel 0°"].all(line => words.contains(line))
+}
+
+test "keys that are pressed in a small window do nothing, then or later" {
+  var player = Player.of_whole_show()
+  before = player.press("hh").runs()
+  _ = player.resize((60, 20))
+  _ = player.press("hrn\t\x1b[C")
+  expect player.resize((80, 24)).runs() == before
+  _ = player.press("h")
+  expect words_of(player.wait()).contains("The Cottage, with 3 helping hands")
+}
+
+test "a curtain call waits while the window is small" {
+  var player = Player.of_whole_show()
+  _ = player.press("hhh")
+  before = player.wait_for(2s).runs()
+  _ = player.resize((50, 16))
+  _ = player.wait_for(10s)
+  expect player.resize((80, 24)).runs() == before
+  expect not player.wait_for(900ms).text().contains("Encore!")
+  expect player.wait_for(200ms).text().contains("Encore!")
 }
