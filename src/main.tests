@@ -33,6 +33,23 @@ test "q and Ctrl-C quit from the notice in a small window, and the terminal is p
   expect Stdout.out.contains("Make the window") and not Stdout.out.contains("The Cottage")
 }
 
+test "Ctrl-Z suspends the game, but not the notice" {
+  run_as_written()
+  (columns, times_entered) = each((80, 2), (50, 1))
+  Terminal.columns = columns
+  Stdin.after(1s, "\x1a")
+  Stdin.after(2s, "q")
+  expect main() == 0 and Stdout.out.utf8_lossy().count("\x1b[?1049h") == times_entered
+}
+
+test "a terminal that reports no size still plays" {
+  run_as_written()
+  (Terminal.columns, Terminal.rows) = (0, 0)
+  Stdin.after(1s, "q")
+  expect main() == 0 and Stdout.out.contains("The Cottage")
+  expect not Stdout.out.contains("Make the window")
+}
+
 test "the terminal is put back after SIGTERM" {
   run_as_written()  // If the signal were lost, the program would rightly keep running.
   Signals.after(1s, :term)

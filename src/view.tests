@@ -428,3 +428,130 @@ test "a curtain call waits while the window is small" {
   expect not player.wait_for(900ms).text().contains("Encore!")
   expect player.wait_for(200ms).text().contains("Encore!")
 }
+
+// Returns the whole show, with one figure on the stage and all but one of its props on their marks.
+fn show_without(level: Size, left_out: Size) -> Show {
+  var show = Show.new(figures.all)
+  for _ in 0..level { show.next_figure() }
+  for at, mark in figures.all[level].marks {
+    if at != left_out and not show.puzzle().is_won() {
+      show.edit_puzzle((edit puzzle) => {
+        puzzle.select(at)
+        puzzle.ask_for_help()
+      })
+    }
+  }
+
+  show
+}
+
+// A window has either the notice alone, or the bare part of the figure and all the overhead words.
+fn expect_fair_view(show: Show, size: (Int, Int)) {
+  var player = Player { show, session: ui.Session.new(size) }
+  frame = player.press("")
+  words = words_of(frame)
+  if size.0 < 72 or size.1 < 22 {
+    expect words == notice_for(size)
+    return
+  }
+
+  expect not pixels_of(frame, [:uncovered]).is_empty()
+  puzzle = show.puzzle()
+  for at, prop in puzzle.props { expect words.contains("{at + 1} {prop.solid.title()}") }
+  at = puzzle.props[puzzle.selected].pose
+  for line in [
+    "near {at.nearness}/8",
+    "turn {at.turn_degrees()}°",
+    "swivel {at.swivel_degrees()}°",
+  ] {
+    expect words.contains(line)
+  }
+}
+
+test "around the smallest window, every part of every figure shows, or else the notice does" {
+  level = each(0..figures.all.size)
+  show = show_without(level, each(0..figures.all[level].marks.size))
+  for size in [(50, 16), (71, 40), (120, 21), (72, 22), (72, 23), (73, 40), (74, 22), (120, 22)] {
+    expect_fair_view(show, size)
+  }
+}
+
+type Columns = Int where 40 <= it <= 140
+type Rows = Int where 12 <= it <= 50
+
+test "in any window, a part that's left out shows, or else the notice does" (
+  figure: u8,
+  prop: u8,
+  columns: Columns,
+  rows: Rows,
+) {
+  level = figure % figures.all.size
+  expect_fair_view(show_without(level, prop % figures.all[level].marks.size), (columns, rows))
+}
+
+test "the notice wraps between words, and is cut off where that doesn't fit" {
+  (size, text) = each(
+    ((71, 1), "Make the window at least 72 by 22. It's 71 by 1 now. q quits."),
+    ((50, 16), "Make the window at least 72 by 22. It's 50 by 16\nnow. q quits."),
+    ((15, 9), "Make the window\nat least 72 by\n22. It's 15 by\n9 now. q quits."),
+    ((14, 2), "Make the\nwindow at"),
+    ((5, 4), "Make\nthe\nwindo\nat"),
+    ((1, 1), "M"),
+  )
+
+  var player = Player.of_whole_show(size)
+  expect player.press("").text().trim_end() == text
+}
+
+table Window | size: (Int, Int) | is_playable: Bool {
+  tiny       | (1, 1)           | false
+  narrow     | (71, 30)         | false
+  low        | (100, 21)        | false
+  smallest   | (72, 22)         | true
+  usual      | (80, 24)         | true
+}
+
+type Beats = Int where 0 <= it <= 20
+type Happening = resize(Window) | key(u8) | help | wait(Beats)
+type Happenings = List<Happening> where it.size <= 15
+
+const every_key: List<Text> = "\t \x1b[Z \r 1 2 3 h r n p \x1b[1;2C".split(' ')
+    .map(key => Text(key))
+  + Move.all.map(move => Text(key_for(move)))
+
+// The other player's window never changes, and has just the keys and the time that were seen.
+test "neither resizing, nor keys or time behind the notice, changes the game" (
+  starts_won: Bool,
+  happenings: Happenings,
+) {
+  var player = Player.of_whole_show(), other = Player.of_whole_show(), window = Window.usual
+  opening = if starts_won { "hhh" } else { "hh" }
+  _ = player.press(opening)
+  _ = other.press(opening)
+  for happening in happenings {
+    match happening {
+      // It isn't drawn yet, so the next key or beat arrives together with the new size.
+      :resize(to) => {
+        window = to
+        player.session.resize(to.size)
+      }
+      :key(_) | :help => {
+        typed = if happening is :key(choice) { every_key[choice % every_key.size][..] } else { "h" }
+        _ = player.press(typed)
+        if window.is_playable { _ = other.press(typed) }
+      }
+      :wait(beats) => {
+        if window.is_playable {
+          _ = player.press("")
+          _ = other.wait_for(50ms * beats)
+        }
+
+        _ = player.wait_for(50ms * beats)
+      }
+    }
+
+    expect player.show == other.show
+  }
+
+  expect player.resize((80, 24)).runs() == other.press("").runs()
+}
