@@ -1,7 +1,6 @@
 # Notes
 
 ## Open questions about the spec
-- **Should a small terminal be refused?** The spec gives no size, so the game plays at any. Below 80 by 24, though, the words in the overhead view cover the props and each other, and a thin part can fall between pixels: at 50 by 16 the ship's mast isn't drawn, though it's still judged. The alternative is to ask for a larger window.
 - **Should capital letters work as keys?** They do nothing now, so with Caps Lock on, the player can't turn a prop, ask for help or quit with q. The alternative is to take Z as z, and so on.
 
 ## Rules that must always hold
@@ -12,9 +11,14 @@
 5. A round shadow looks round on my terminal, and the colors tell me truly what's uncovered and what spills.
 6. When I ask for help, one prop is placed and the others stay where I put them. If I keep asking, I win.
 7. Nothing hurries me. Until I've won, nothing changes unless I press a key.
+8. In any window that the game plays in, every part of a figure shows: if one prop is left out while the others are on their marks, I can see something uncovered.
+9. Making the window smaller or larger never changes my game, and nor does a key that I press while I can't see the game.
 
 ## Other rules
 - A character cell is taken to be twice as tall as it's wide.
+- The notice in a small window is "Make the window at least 72 by 22. It's 50 by 16 now. q quits.", with the present size. It wraps between words, and whatever still doesn't fit is cut off.
+- While the notice shows, only q and Ctrl-C work. Any other key is dropped, even Ctrl-Z. A curtain call waits, and then goes on from where it was.
+- A terminal that reports no size is taken to be 80 by 24.
 - A pixel shows what's at its center, and at 80 by 24 it's one step wide. So a sliver that's thinner than that may not show, though the meter counts it.
 - While too much is uncovered, the advice is to cover the figure. After that it speaks of too much spill, then of a bare part, and then of one that sticks out.
 - A prop that's brought nearer heads straight for the lamp, so its shadow swells where it is, by about a tenth at each of eight steps.

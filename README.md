@@ -4,7 +4,7 @@ A puzzle for the terminal. Slide and turn solid props between a lamp and a scree
     stet build
     tmp/main
 
-It's best at 80 by 24 or larger, with 256 colors. With `NO_COLOR` set, it draws with characters instead.
+It needs a window of at least 72 columns and 22 rows. In a smaller one it asks for more room, and your game waits as you left it. It's best at 80 by 24 or larger, with 256 colors. With `NO_COLOR` set, it draws with characters instead.
 
 ## Playing
 On the left is the stage from overhead, with the lamp at the bottom. On the right is the screen. The figure is pale blue where it's still uncovered, and the shadow is black where it covers the figure and red where it spills. The selected prop's shadow is purple, and orange where it spills.
@@ -37,6 +37,7 @@ A *mark* is a pose that one of a figure's props had when the figure was drawn.
 - **A move** changes no prop but the selected one. After a win, neither a move nor help changes any.
 - **Help** takes one prop that wasn't in place to a free mark of its own shape and size, and leaves the others. From any arrangement, asking wins in at most one request for each prop. It can't panic, unless its count of requests passes 2^56. A mark is free if fewer props are on it than there are marks just like it. That no figure has two such marks, and which prop and which free mark help prefers, are only tested.
 - **Nothing hurries you.** Until the figure on the stage is made, the view changes nothing in the game unless a key is pressed. That the picture stays still too is only tested.
+- **A small window.** With fewer than 72 columns or 22 rows, no key and no passing time changes the game or its curtain call. In any window, only a key changes an arrangement or which figure is on the stage. That the size is the window's present one, that a key isn't kept for later, and that the game plays from 72 by 22 up are only tested.
 - **The other figures** keep their arrangements: no key changes a figure that isn't on the stage. Going on after a win always comes to a figure that hasn't been made, if there is one. That Enter goes on, that leaving a figure keeps its own arrangement, and that r puts its props back are only tested.
 
 The proofs take Stet's libraries on trust, and suppose that memory doesn't run out.
@@ -46,8 +47,9 @@ The proofs take Stet's libraries on trust, and suppose that memory doesn't run o
 - That the colors are true. In generated arrangements, each pixel has the color that's described above, and the colored areas are the ones that the judge counts. Without color, no cell hides what's uncovered, shaded or spilled in it. A round shadow is drawn round.
 - That each figure fits on the screen, and isn't won if one prop is left out while the others stay on their marks.
 - That the terminal's size doesn't change a verdict.
+- That a prop that's left out leaves something uncovered on the screen, and that the overhead view's words can be read, in the smallest windows and in generated ones.
 - The overhead view: each sample's outline, which prop hides which, the props' colors, the beam and the list of props.
-- The keys, the meters, the advice, the curtain call, drawing without color, and putting the terminal back.
+- The keys, the meters, the advice, the notice in a small window, the curtain call, drawing without color, and putting the terminal back.
 
 Indexes and arithmetic that aren't proved safe are checked as the program runs.
 

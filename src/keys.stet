@@ -60,6 +60,12 @@ pub fn handle(edit show: Show) {
   if ui.is_pressed(:char('q')) { ui.quit() }
 }
 
+// While the window is too small, the only keys that do anything are those that quit.
+pub fn handle_at_notice() {
+  if ui.is_pressed(:char('q')) { ui.quit() }
+  _ = ui.is_pressed(:char('z'), mods: :ctrl)  // Unless it's taken, this suspends the program.
+}
+
 fn handle_props(edit puzzle: Puzzle) {
   if ui.is_pressed(:tab) { puzzle.select_next() }
   if ui.is_pressed(:tab, mods: :shift) { puzzle.select_previous() }

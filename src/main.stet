@@ -23,7 +23,7 @@ fn run_on_screen() -> ui.Ending {
   var state = Show.new(figures.all)
   (ending, received) = terminal.full_screen(time_to_stop, screen => with ScreenIo = screen.io() {
     ui.run(edit state, (edit draft, edit provider) => with ui.View = edit provider {
-      view.draw(edit draft, medium)
+      view.draw(edit draft, medium, screen.size())
     })
   })
 

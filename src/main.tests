@@ -2,6 +2,7 @@
 import sockets { FakeSignals }
 import system { FakeEnv, FakeLog, FakeStdin, FakeStdout }
 import unix { FakeTerminal }
+import extra/tui
 
 with Env = FakeEnv.new(),
   Log = FakeLog.new(),
@@ -9,6 +10,13 @@ with Env = FakeEnv.new(),
   Stdin = FakeStdin { input: [], stays_open: true },
   Stdout, Console = FakeStdout.new(),
   Terminal = FakeTerminal.new()
+
+// Returns what was on the screen just before the program left it.
+fn last_screen() -> Text {
+  var pane = tui.Pane.new(80, 24, 0)
+  _ = pane.push(Stdout.out.cut_bytes("\x1b[?1049l").0)
+  pane.frame(0).text()
+}
 
 test "q quits, and the terminal is put back" {
   // If the q were lost, the program would rightly keep running.
@@ -30,7 +38,23 @@ test "q and Ctrl-C quit from the notice in a small window, and the terminal is p
   (Terminal.columns, Terminal.rows) = (50, 16)
   Stdin.after(1s, typed)
   expect main() == code and Terminal.mode is :normal
-  expect Stdout.out.contains("Make the window") and not Stdout.out.contains("The Cottage")
+  expect last_screen().trim() == "Make the window at least 72 by 22. It's 50 by 16\nnow. q quits."
+}
+
+test "the notice and the game follow a resize, with no key pressed" {
+  run_as_written()
+  (from, to, shown) = each(
+    ((80, 24), (71, 22), "It's 71 by 22 now."),
+    ((50, 16), (72, 21), "It's 72 by 21 now."),
+    ((50, 16), (72, 22), "The Cottage"),
+  )
+
+  (Terminal.columns, Terminal.rows) = from
+  Terminal.after(1s, to.0, to.1)
+  Signals.after(1s, :winch)
+  Signals.after(2s, :term)
+  _ = main()
+  expect last_screen().contains(shown)
 }
 
 test "Ctrl-Z suspends the game, but not the notice" {
@@ -46,8 +70,8 @@ test "a terminal that reports no size still plays" {
   run_as_written()
   (Terminal.columns, Terminal.rows) = (0, 0)
   Stdin.after(1s, "q")
-  expect main() == 0 and Stdout.out.contains("The Cottage")
-  expect not Stdout.out.contains("Make the window")
+  expect main() == 0 and last_screen().contains("The Cottage")
+  expect not last_screen().contains("Make the window")
 }
 
 test "the terminal is put back after SIGTERM" {

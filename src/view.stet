@@ -11,16 +11,36 @@ import ./show { Show }
 import ./stage
 import ./stage_picture
 
+// In a smaller window, a thin part of a figure can fall between pixels, and the words overlap.
+const min_columns = 72
+const min_rows = 22
+
 const beat = 50ms
 const strong = Style { bold: true }
 const faint = Style { dim: true }
 
-pub fn draw(edit show: Show, medium: Medium) {
+// `size` is the window's columns and rows right now. `ui.with_size` won't do, since it still gives
+// the old size to a timer that falls due along with a resize.
+pub fn draw(edit show: Show, medium: Medium, size: (Int, Int)) {
   // Nothing hurries the player.
   claim ui.is_pressed returned true or (old show).puzzle().is_won() or identical(show, old show)
 
+  // Even after a win, neither time nor a new size changes a figure, or which one is on the stage.
+  claim ui.is_pressed returned true
+    or (identical(show.puzzles, old show.puzzles) and show.current == old show.current)
+
   // Whatever is pressed, the figures that weren't on the stage stay as they were.
   claim show.keeps_the_others_of(old show)
+
+  // No key and no passing time changes a game that can't be seen.
+  claim if size.0 < 72 or size.1 < 22 { identical(show, old show) }
+
+  (columns, rows) = size
+  if columns < min_columns or rows < min_rows {
+    keys.handle_at_notice()
+    notice(columns, rows)
+    return
+  }
 
   keys.handle(edit show)
   if show.puzzle().is_won() and show.applause < curtain_call.ends and ui.every("applause", beat) {
@@ -43,6 +63,20 @@ pub fn draw(edit show: Show, medium: Medium) {
     ui.label(credit(puzzle), style: strong, align: :center)
     legend(keys.won_legend)
   }
+}
+
+// This wraps its own words, since `ui.text` would split one that's wider than the window.
+fn notice(columns: Int, rows: Int) {
+  text =
+    "Make the window at least {min_columns} by {min_rows}. It's {columns} by {rows} now. q quits."
+  ui.canvas((edit frame) => {
+    var column = 0, row = 0
+    for word in text.words() {
+      if column > 0 and column + word.size > columns { (column, row) = (0, row + 1) }
+      frame.put(column, row, word, Style {})
+      column += word.size + 1
+    }
+  })
 }
 
 // A star for each figure, which is filled once it's made.

@@ -21,19 +21,25 @@ table key_for(move: Move) -> Str {
   :swivel_right => "v"
 }
 
-type Player { show: Show, session: ui.Session, medium: Medium = :colors }
+type Player { show: Show, session: ui.Session, size: (Int, Int), medium: Medium = :colors }
+
+fn Player.of(take show: Show, size: (Int, Int)) -> Player {
+  Player { show, session: ui.Session.new(size), size }
+}
 
 fn Player.new(figure: Figure, size: (Int, Int) = (80, 24)) -> Player {
-  Player { show: Show.new([figure]), session: ui.Session.new(size) }
+  Player.of(Show.new([figure]), size)
 }
 
 fn Player.of_whole_show(size: (Int, Int) = (80, 24)) -> Player {
-  Player { show: Show.new(figures.all), session: ui.Session.new(size) }
+  Player.of(Show.new(figures.all), size)
 }
 
 fn Player.press(edit self, typed: Str) -> Frame {
   @session.send_keys(typed)
-  @session.render((edit provider) => with ui.View = edit provider { draw(edit @show, @medium) })
+  @session.render((edit provider) => with ui.View = edit provider {
+    draw(edit @show, @medium, @size)
+  })
 }
 
 // Lets time pass until the view has nothing more to show.
@@ -59,8 +65,14 @@ fn Player.wait_for(edit self, time: Duration) -> Frame {
   @press("")
 }
 
-fn Player.resize(edit self, size: (Int, Int)) -> Frame {
+// Nothing is drawn yet, so the next key or beat arrives together with the new size.
+fn Player.set_size(edit self, size: (Int, Int)) {
+  @size = size
   @session.resize(size)
+}
+
+fn Player.resize(edit self, size: (Int, Int)) -> Frame {
+  @set_size(size)
   @press("")
 }
 
@@ -266,9 +278,15 @@ test "nothing changes while the player thinks" {
 }
 
 test "the terminal's size doesn't change the verdict, however small it is" {
-  var player = Player.new(figures.cottage, (each(0, 1, 7, 40, 150), each(0, 1, 5, 50)))
+  var player = Player.new(figures.cottage, (each(72, 150), each(22, 50)))
   for at, mark in figures.cottage.marks { _ = player.walk(at, mark.pose) }
   expect player.show.puzzle().is_won()
+  for columns in [0, 1, 7, 40, 150] {
+    for rows in [0, 1, 5, 50] {
+      _ = player.resize((columns, rows))
+      expect player.show.puzzle().is_won()
+    }
+  }
 }
 
 test "h places the selected prop, and leaves the others" {
@@ -364,7 +382,7 @@ fn Player.press_any(edit self, choice: u8) -> Frame {
 }
 
 test "whatever keys are pressed, the figure can still be made with the keys" (choices: Choices) {
-  var player = Player { show: Show.new(figures.all), session: ui.Session.new((30, 12)) }
+  var player = Player.of_whole_show((72, 22))
   _ = player.press("")
   for choice in choices { _ = player.press_any(choice) }
   for at, mark in copy player.show.puzzle().figure.marks { _ = player.walk(at, mark.pose) }
@@ -372,7 +390,7 @@ test "whatever keys are pressed, the figure can still be made with the keys" (ch
 }
 
 test "whatever keys are pressed, time alone changes nothing before a win" (choices: Choices) {
-  var player = Player { show: Show.new(figures.all), session: ui.Session.new((30, 12)) }
+  var player = Player.of_whole_show((72, 22))
   _ = player.press("")
   for choice in choices {
     frame = player.press_any(choice)
@@ -429,6 +447,14 @@ test "a curtain call waits while the window is small" {
   expect player.wait_for(200ms).text().contains("Encore!")
 }
 
+test "a beat that falls due just as the window shrinks isn't counted" {
+  var player = Player.of_whole_show()
+  _ = player.press("hhh")
+  player.set_size((1, 1))
+  _ = player.wait_for(50ms)
+  expect player.show.applause == 0s
+}
+
 // Returns the whole show, with one figure on the stage and all but one of its props on their marks.
 fn show_without(level: Size, left_out: Size) -> Show {
   var show = Show.new(figures.all)
@@ -447,7 +473,7 @@ fn show_without(level: Size, left_out: Size) -> Show {
 
 // A window has either the notice alone, or the bare part of the figure and all the overhead words.
 fn expect_fair_view(show: Show, size: (Int, Int)) {
-  var player = Player { show, session: ui.Session.new(size) }
+  var player = Player.of(show, size)
   frame = player.press("")
   words = words_of(frame)
   if size.0 < 72 or size.1 < 22 {
@@ -530,10 +556,9 @@ test "neither resizing, nor keys or time behind the notice, changes the game" (
   _ = other.press(opening)
   for happening in happenings {
     match happening {
-      // It isn't drawn yet, so the next key or beat arrives together with the new size.
       :resize(to) => {
         window = to
-        player.session.resize(to.size)
+        player.set_size(to.size)
       }
       :key(_) | :help => {
         typed = if happening is :key(choice) { every_key[choice % every_key.size][..] } else { "h" }
