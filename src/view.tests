@@ -140,6 +140,28 @@ test "Tab, Shift-Tab and the digits select a prop" {
   expect player.show.puzzle().selected == selected
 }
 
+test "the game can be played with Caps Lock on" {
+  var player = Player.of_whole_show()
+  start = player.press("").runs()
+  for (typed, shown) in [
+    ("3ZZZZZZ", "turn 90°"),
+    ("X", "turn 75°"),
+    ("C", "swivel 30°"),
+    ("V", "swivel 0°"),
+    ("N", "2/6"),
+    ("P", "1/6"),
+    ("", "turn 75°"),
+  ] {
+    expect player.press(typed).text().contains(shown)
+  }
+
+  expect player.press("R").runs() == start
+  _ = player.press("HHH")
+  expect words_of(player.wait()).contains("The Cottage, with 3 helping hands")
+  _ = player.press("Q")
+  expect player.session.has_quit()
+}
+
 test "a ball's shadow is round in a terminal of any shape" {
   size = each((80, 24), (200, 30), (81, 61), (211, 57))
   var player = Player.new(lone(:ball(16.0), Pose { across: 9, up: 0 }), size)
