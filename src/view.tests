@@ -162,6 +162,20 @@ test "the game can be played with Caps Lock on" {
   expect player.session.has_quit()
 }
 
+test "every capital does just what its small letter does, in play, after a win and at the notice" {
+  letter = Char(u8(each(0..26)) + 'a')
+  (opening, size) = each(("h", (80, 24)), ("hhh", (80, 24)), ("h", (50, 16)))
+  outcomes = ["{letter}", "{letter}".upper_ascii()].map(typed => {
+    var player = Player.of_whole_show()
+    _ = player.press(opening)
+    player.set_size(size)
+    frame = player.press(typed)
+    (frame.runs(), player.session.has_quit(), player.show)
+  })
+
+  expect outcomes[0] == outcomes[1]
+}
+
 test "a ball's shadow is round in a terminal of any shape" {
   size = each((80, 24), (200, 30), (81, 61), (211, 57))
   var player = Player.new(lone(:ball(16.0), Pose { across: 9, up: 0 }), size)
