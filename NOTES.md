@@ -1,7 +1,7 @@
 # Notes
 
 ## Open questions about the spec
-- **Should capital letters work as keys?** They do nothing now, so with Caps Lock on, the player can't turn a prop, ask for help or quit with q. The alternative is to take Z as z, and so on.
+None.
 
 ## Rules that must always hold
 1. I can make every figure with the props and the keys that I'm given, whatever I've done so far.
@@ -13,6 +13,7 @@
 7. Nothing hurries me. Until I've won, nothing changes unless I press a key.
 8. In any window that the game plays in, every part of a figure shows: if one prop is left out while the others are on their marks, I can see something uncovered.
 9. Making the window smaller or larger never changes my game, and nor does a key that I press while I can't see the game.
+10. Caps Lock makes no difference to what a key does.
 
 ## Other rules
 - A character cell is taken to be twice as tall as it's wide.

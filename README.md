@@ -25,6 +25,8 @@ Without color, the figure is `░` where it's uncovered, and the shadow is `█`
 | Enter | Goes on after a win |
 | q | Quits. Nothing is saved |
 
+A capital does just what its small letter does, so Caps Lock makes no difference.
+
 You win when no more than 10% of the figure is uncovered, the spill is no more than 10% of the figure's area, and no part of the figure or the shadow is more than two steps, across or up, from the other. So the rabbit's tail needs shadow on it or close to it, but any prop may cast that. You don't always need every prop: the cat can be made with an ear hidden in its head, and the ship with its mast hidden in its hull, if other props are moved to make up for them.
 
 ## What's proved
@@ -49,7 +51,7 @@ The proofs take Stet's libraries on trust, and suppose that memory doesn't run o
 - That the terminal's size doesn't change a verdict.
 - That a prop that's left out leaves something uncovered on the screen, and that the overhead view's words can be read, in the smallest windows and in generated ones.
 - The overhead view: each sample's outline, which prop hides which, the props' colors, the beam and the list of props.
-- The keys, the meters, the advice, the notice in a small window, the curtain call, drawing without color, and putting the terminal back.
+- The keys and their capitals, the meters, the advice, the notice in a small window, the curtain call, drawing without color, and putting the terminal back.
 
 Indexes and arithmetic that aren't proved safe are checked as the program runs.
 

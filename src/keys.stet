@@ -48,21 +48,21 @@ pub fn handle(edit show: Show) {
   claim show.keeps_the_others_of(old show)
 
   // The keys that change a figure come before those that go to another.
-  if ui.is_pressed(:char('r')) { show.restart_figure() }
+  if is_typed('r') { show.restart_figure() }
   if show.puzzle().is_won() {
     if ui.is_pressed(:enter) { show.go_on() }
   } else {
     show.edit_puzzle((edit puzzle) => handle_props(edit puzzle))
   }
 
-  if ui.is_pressed(:char('n')) { show.next_figure() }
-  if ui.is_pressed(:char('p')) { show.previous_figure() }
-  if ui.is_pressed(:char('q')) { ui.quit() }
+  if is_typed('n') { show.next_figure() }
+  if is_typed('p') { show.previous_figure() }
+  if is_typed('q') { ui.quit() }
 }
 
 // While the window is too small, the only keys that do anything are those that quit.
 pub fn handle_at_notice() {
-  if ui.is_pressed(:char('q')) { ui.quit() }
+  if is_typed('q') { ui.quit() }
   _ = ui.is_pressed(:char('z'), mods: :ctrl)  // Unless it's taken, this suspends the program.
 }
 
@@ -81,8 +81,13 @@ fn handle_props(edit puzzle: Puzzle) {
   }
 
   for (letter, move) in letters {
-    if ui.is_pressed(:char(letter)) { puzzle.move(move) }
+    if is_typed(letter) { puzzle.move(move) }
   }
 
-  if ui.is_pressed(:char('h')) { puzzle.ask_for_help() }
+  if is_typed('h') { puzzle.ask_for_help() }
+}
+
+// Caps Lock makes no difference, so a capital counts as its small letter.
+fn is_typed(letter: Char) -> Bool {
+  ui.is_pressed(:char(letter)) or ui.is_pressed(:char(letter.upper_ascii()))
 }

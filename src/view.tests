@@ -410,9 +410,9 @@ test "without color, the stage, the screen, the meters and the curtain call all 
 
 type Choices = List<u8> where it.size <= 40
 
-// Presses one of the keys that the view is listening for, other than q.
+// Presses one of the keys that the view is listening for, other than those that quit.
 fn Player.press_any(edit self, choice: u8) -> Frame {
-  events = @session.active_events().filter(event => event != :key(:char('q'), :plain))
+  events = @session.active_events().filter(event => event is not :key(:char('q' | 'Q'), :plain))
   @session.send_event(events[choice % events.size])
   @press("")
 }
