@@ -25,6 +25,7 @@ None.
 - A prop that's brought nearer heads straight for the lamp, so its shadow swells where it is, by about a tenth at each of eight steps.
 - A prop's center can't leave the beam. Any shadow that falls beyond the screen's edge isn't seen, and isn't judged.
 - A win is noticed at once, even partway through a stride, and the props then stay put until the figure is restarted.
+- The curtain call takes its time. The backstage view stays for 0.8 seconds after a win, so that I see the move that won, and the call ends 7 seconds after the win.
 - Props pass through each other, so no move and no help is ever blocked by another prop.
 - Help may be asked for again and again, and places one prop each time. The curtain call says how often it was asked for.
 - Help places the selected prop, or the next one if that's already in place, and selects it. Props of the same shape and size may take each other's places, and one that's placed goes to the nearest that's free.

@@ -51,7 +51,7 @@ The proofs take Stet's libraries on trust, and suppose that memory doesn't run o
 - That the terminal's size doesn't change a verdict.
 - That a prop that's left out leaves something uncovered on the screen, and that the overhead view's words can be read, in the smallest windows and in generated ones.
 - The overhead view: each sample's outline, which prop hides which, the props' colors, the beam and the list of props.
-- The keys and their capitals, the meters, the advice, the notice in a small window, the curtain call, drawing without color, and putting the terminal back.
+- The keys and their capitals, the meters, the advice, the notice in a small window, the curtain call and its timing, drawing without color, and putting the terminal back.
 
 Indexes and arithmetic that aren't proved safe are checked as the program runs.
 

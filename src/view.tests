@@ -399,6 +399,24 @@ test "a win brings a curtain call, which ends and waits for the player" {
   expect pixels_of(player.press("r"), [:curtain]).is_empty()
 }
 
+test "the curtain call takes its time" {
+  var player = Player.of_whole_show()
+  _ = player.press("hhh")
+  var now = 0s, frames = Map<Int, Frame>()
+  for ms in [700, 750, 800, 900, 2900, 3100, 6500, 6950, 7000] {
+    frames[ms] = player.wait_for(Duration.from_ms(ms) - now)
+    now = Duration.from_ms(ms)
+    is_backstage = ms < 800
+    expect frames[ms].text().contains("goal: 10% each") == is_backstage
+    expect pixels_of(frames[ms], [:curtain]).is_empty() == is_backstage
+    expect frames[ms].text().contains("Encore!") == (ms > 3000)
+    expect (player.session.next_timeout() is none) == (ms == 7000)
+  }
+
+  expect frames[7000].runs() != frames[6500].runs()
+  expect player.wait_for(1h).runs() == frames[7000].runs()
+}
+
 test "without color, the stage, the screen, the meters and the curtain call all use glyphs" {
   var player = Player { ..Player.new(figures.cottage), medium: :glyphs }
   backstage = player.press("").text()
