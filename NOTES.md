@@ -22,6 +22,7 @@ None.
 - A terminal that reports no size is taken to be 80 by 24.
 - A pixel shows what's at its center, and at 80 by 24 it's one step wide. So a sliver that's thinner than that may not show, though the meter counts it.
 - While too much is uncovered, the advice is to cover the figure. After that it speaks of too much spill, then of a bare part, and then of one that sticks out.
+- The props start apart. At the start of a figure, I can see each prop's shadow on its own: every prop casts some shadow on the screen, and no point of it is shaded by two.
 - A prop that's brought nearer heads straight for the lamp, so its shadow swells where it is, by about a tenth at each of eight steps.
 - A prop's center can't leave the beam. Any shadow that falls beyond the screen's edge isn't seen, and isn't judged.
 - A win is noticed at once, even partway through a stride, and the props then stay put until the figure is restarted.

@@ -48,6 +48,7 @@ The proofs take Stet's libraries on trust, and suppose that memory doesn't run o
 - That shadows are right. Those of seven sample solids and of every prop in the show are compared with a separate projection of their outlines, in generated poses. The samples' shadows swell toward the lamp.
 - That the colors are true. In generated arrangements, each pixel has the color that's described above, and the colored areas are the ones that the judge counts. Without color, no cell hides what's uncovered, shaded or spilled in it. A round shadow is drawn round.
 - That each figure fits on the screen, and isn't won if one prop is left out while the others stay on their marks.
+- That each figure starts with every prop's shadow on the screen, and no two overlapping, at points a tenth of a step apart.
 - That the terminal's size doesn't change a verdict.
 - That a prop that's left out leaves something uncovered on the screen, and that the overhead view's words can be read, in the smallest windows and in generated ones.
 - The overhead view: each sample's outline, which prop hides which, the props' colors, the beam and the list of props.

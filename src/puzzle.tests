@@ -1,3 +1,5 @@
+import vectors { vec2 }
+
 type Step = select(Size) | move(Move) | help
 type Steps = List<Step> where it.size <= 20
 type Level = Size where it < figures.all.size
@@ -20,6 +22,22 @@ test "each figure starts unsolved, and moves alone solve it" {
   expect not puzzle.verdict.is_close_in_area()
   for at, mark in copy puzzle.figure.marks { puzzle.walk(at, mark.pose) }
   expect puzzle.is_won()
+}
+
+test "at the start, every prop casts a shadow on the screen, and no two of them overlap" {
+  shadows = Puzzle.new(figures.all[each(0..figures.all.size)]).props.map(prop => prop.shadow())
+  var is_seen = List.filled(shadows.size, false)
+
+  // These are a tenth of a step apart, which is finer than the judge's points.
+  for x in -240..=240 {
+    for y in -200..=200 {
+      point = vec2(F64(x), F64(y)) / 10.0
+      expect shadows.count(shadow => shadow.covers(point)) <= 1
+      if shadows.find_where(shadow => shadow.covers(point)) is some(at) { is_seen[at] = true }
+    }
+  }
+
+  expect is_seen.all(seen => seen)
 }
 
 test "the rabbit's ears can change places" {
