@@ -14,6 +14,9 @@ None.
 8. In any window that the game plays in, every part of a figure shows: if one prop is left out while the others are on their marks, I can see something uncovered.
 9. Making the window smaller or larger never changes my game, and nor does a key that I press while I can't see the game.
 10. Caps Lock makes no difference to what a key does.
+11. Taking steps back gives me exactly the arrangements that I had, doing them again returns me exactly, and neither touches another figure or passes off a helped win as all my own work.
+12. Quitting and coming back makes no difference: every key, u and y included, then does just what it would have done had I stayed.
+13. My saved game is never left half written, and a file that the game couldn't open is never overwritten.
 
 ## Other rules
 - A character cell is taken to be twice as tall as it's wide.
@@ -25,11 +28,24 @@ None.
 - The props start apart. At the start of a figure, I can see each prop's shadow on its own: every prop casts some shadow on the screen, and no point of it is shaded by two.
 - A prop that's brought nearer heads straight for the lamp, so its shadow swells where it is, by about a tenth at each of eight steps.
 - A prop's center can't leave the beam. Any shadow that falls beyond the screen's edge isn't seen, and isn't judged.
-- A win is noticed at once, even partway through a stride, and the props then stay put until the figure is restarted.
+- A win is noticed at once, even partway through a stride, and the props then stay put until r, u or y moves them.
 - The curtain call takes its time. The backstage view stays for 0.8 seconds after a win, so that I see the move that won, and the call ends 7 seconds after the win.
 - Props pass through each other, so no move and no help is ever blocked by another prop.
-- Help may be asked for again and again, and places one prop each time. The curtain call says how often it was asked for.
+- Help may be asked for again and again, and places one prop each time.
+- The helping hands that the curtain call gives are all my requests since I pressed the last r that stands, or else since the beginning, including those that I took back. y isn't a request, and an r that y does again still counts from when it was pressed.
 - Help places the selected prop, or the next one if that's already in place, and selects it. Props of the same shape and size may take each other's places, and one that's placed goes to the nearest that's free.
 - Any figure can be played at any time, and keeps its arrangement while another is on the stage. Coming back to one that's been made replays its curtain call, and restarting it gives up its star.
 - Enter skips the figures that have been made, until they all have.
+- A step is one move, stride, request for help or r that changes a pose or the count of helping hands. Selecting a prop or a figure isn't one. An r that isn't a step still selects the first prop.
+- u restores the props and the selection from just before a step, and y those from just after it. With no such step, they do nothing.
+- Each figure keeps its own last 500 steps. A new step discards those that could be redone.
+- Taking back the winning step gives up the star, and returns me backstage. Regaining a win, by y or by taking back an r, restores the star and starts the curtain call afresh.
+- Kept are which figure is on the stage, and each figure's arrangement, selection, helping hands and steps, both ways. Stars come from the shadows alone. If the figure on the stage is made, its curtain call replays.
+- Each change is saved within a second, without slowing the keys, and also before Ctrl-Z suspends the game and when it ends by q, Ctrl-C, SIGTERM or closing the terminal, even at the notice. Nothing is saved while nothing changes, so a new game has no file until its first change.
+- A kill or a power cut leaves a whole game that I really had, and never stops the next one from starting.
+- A file that's unreadable, damaged, not a saved game or in use, or whose folder is missing, gets one line that names it and says which, and exit 1, before the screen is taken over. Games on different files don't hinder each other. A symbolic link counts as the file that it leads to.
+- A folder that can't be written doesn't stop the game from starting. Its saves just fail.
+- A save also fails if the file has meanwhile become one that the game would refuse to open, and leaves it alone.
+- After a save fails, "Not saved" shows beside the meters or the curtain call's credit, or after the notice's words, until one succeeds. The next try is at the next change, or at the end. If that last one fails, a line says so once the terminal is back, and q exits with 1.
+- Giving both --save and --no-save, or neither when HOME is unset or empty, exits with 2.
 - Ctrl-C exits with 130, and having no terminal exits with 1.
