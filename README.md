@@ -63,6 +63,7 @@ Indexes and arithmetic that aren't proved safe are checked as the program runs.
 | pose | Where a prop can be, and the moves |
 | silhouette, judge | The shadow as a grid, and the rule for a win |
 | figures | The six figures |
+| history | One figure's steps, and its count of helping hands |
 | puzzle, stagehand, show | One attempt at a figure, the help, and the order of play |
 | puzzle_proofs, stagehand_proofs | The proofs that moves and help lead to a win |
 | picture, screen_picture, stage_picture, curtain_call | Square pixels, and the three pictures |
