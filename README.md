@@ -21,9 +21,12 @@ Without color, the figure is `░` where it's uncovered, and the shadow is `█`
 | c and v | Swivels it by 30°, to show the lamp another side. Half a turn mirrors a wedge |
 | h | Has one prop placed for you |
 | r | Starts the figure again |
+| u and y | Takes back the figure's last step, or does it again, even after a win |
 | n and p | Goes to the next or the previous figure |
 | Enter | Goes on after a win |
 | q | Quits. Nothing is saved |
+
+A step is a move, a stride, a request for help or an r that changes something, and each figure keeps its last 500. Help that you take back still counts as a helping hand.
 
 A capital does just what its small letter does, so Caps Lock makes no difference.
 

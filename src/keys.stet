@@ -5,9 +5,6 @@ import ./pose { Move }
 import ./puzzle { Puzzle }
 import ./show { Show }
 
-// With Shift, an arrow moves a prop this many steps.
-const stride = 4
-
 const arrows: List<(Key, Move)> = [(:left, :left), (:right, :right), (:up, :raise), (:down, :lower)]
 
 // = and _ share their keys with + and -, so Shift makes no difference to those.
@@ -22,7 +19,8 @@ const letters: List<(Char, Move)> = [
   ('v', :swivel_right),
 ]
 
-// The keys that the bottom of the terminal lists, and what it says of each.
+// The keys that the bottom of the terminal lists, and what it says of each. These just fill two
+// rows of the narrowest window, and a third row would shrink the pictures.
 pub const puzzle_legend: List<(Text, Text)> = [
   ("Tab", "select"),
   ("←→", "slide"),
@@ -31,14 +29,16 @@ pub const puzzle_legend: List<(Text, Text)> = [
   ("z/x", "turn"),
   ("c/v", "swivel"),
   ("Shift-arrow", "stride"),
-  ("h", "place one for me"),
-  ("r", "restart"),
+  ("h", "help"),
+  ("u/y", "undo/redo"),
+  ("r", "reset"),
   ("n/p", "figure"),
   ("q", "quit"),
 ]
 
 pub const won_legend: List<(Text, Text)> = [
   ("Enter", "go on"),
+  ("u/y", "undo/redo"),
   ("r", "play it again"),
   ("n/p", "figure"),
   ("q", "quit"),
@@ -49,6 +49,8 @@ pub fn handle(edit show: Show) {
 
   // The keys that change a figure come before those that go to another.
   if is_typed('r') { show.restart_figure() }
+  if is_typed('u') { show.undo() }
+  if is_typed('y') { show.redo() }
   if show.puzzle().is_won() {
     if ui.is_pressed(:enter) { show.go_on() }
   } else {
@@ -75,9 +77,7 @@ fn handle_props(edit puzzle: Puzzle) {
 
   for (key, move) in arrows {
     if ui.is_pressed(key) { puzzle.move(move) }
-    if ui.is_pressed(key, mods: :shift) {
-      for _ in 0..stride { puzzle.move(move) }
-    }
+    if ui.is_pressed(key, mods: :shift) { puzzle.stride(move) }
   }
 
   for (letter, move) in letters {

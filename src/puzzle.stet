@@ -2,6 +2,7 @@
 part puzzle_proofs
 
 import ./figures { Figure }
+import ./history { History, one_more }
 import ./judge { Verdict }
 import ./pose { Move, Pose }
 import ./prop { Prop }
@@ -21,12 +22,15 @@ const wings: [Pose; figures.max_props] = [
   Pose { across: 0, up: 15 },
 ]
 
+// A stride is this many moves.
+const stride_length = 4
+
 pub type Puzzle {
   pub readonly figure: Figure,
   pub readonly props: List<Prop>,
   pub readonly selected: Size = 0,
   pub readonly verdict: Verdict,
-  pub readonly times_helped: Size = 0,
+  pub readonly history: History,
 }
   // The player always has the very props that the figure is made of.
   claim @props.size == @figure.marks.size and @selected < @props.size
@@ -36,13 +40,26 @@ pub type Puzzle {
   claim @verdict
     == judge.compare(figure: silhouette.cast_by(@figure.marks), shadow: silhouette.cast_by(@props))
 
+  // The props are where the latest step that stands left them.
+  claim @history.poses().size == @props.size
+  claim every at in 0..@props.size { @props[at].pose == @history.poses()[at] }
+
   // Nothing that the player does changes the figure.
   claim every method { identical(@figure, old @figure) }
 
 pub fn Puzzle.new(figure: Figure) -> Puzzle {
-  props = List.filled_by(figure.marks.size, at => Prop { ..figure.marks[at], pose: wings[at] })
-  Puzzle { figure, props, verdict: verdict_on(figure.marks, props) }
+  Puzzle.of(figure, History.new(wings[..figure.marks.size]), 0)
 }
+
+fn Puzzle.of(take figure: Figure, take steps: History, selected: Size) -> Puzzle {
+  proved require steps.poses().size == figure.marks.size and selected < figure.marks.size
+
+  poses = steps.poses()
+  props = List.filled_by(poses.size, at => Prop { ..figure.marks[at], pose: poses[at] })
+  Puzzle { figure, props, selected, verdict: verdict_on(figure.marks, props), history: steps }
+}
+
+fn poses_of(props: [Prop]) -> List<Pose> { props.map(each => each.pose) }
 
 fn verdict_on(marks: [Prop], props: [Prop]) -> Verdict {
   judge.compare(silhouette.cast_by(marks), silhouette.cast_by(props))
@@ -65,6 +82,8 @@ pub fn Puzzle.is_won(self) -> Bool {
 
   @verdict.is_win()
 }
+
+pub fn Puzzle.times_helped(self) -> Size { @history.times_helped() }
 
 // Does nothing if there's no such prop.
 pub fn Puzzle.select(edit self, at: Size) {
@@ -89,7 +108,21 @@ pub fn Puzzle.move(edit self, move: Move) {
       }
   }
 
-  if not @is_won() { @put_selected(@props[@selected].pose.after(move)) }
+  if @is_won() { return }
+  @props[@selected].pose = @props[@selected].pose.after(move)
+  @verdict = verdict_on(@figure.marks, @props)
+  @history.add_move(poses_of(@props), @selected)
+}
+
+// Makes several moves as one step, and stops at one that wins.
+pub fn Puzzle.stride(edit self, move: Move) {
+  for _ in 0..stride_length {
+    if @verdict.is_win() { break }
+    @props[@selected].pose = @props[@selected].pose.after(move)
+    @verdict = verdict_on(@figure.marks, @props)
+  }
+
+  @history.add_move(poses_of(@props), @selected)
 }
 
 // Puts one prop on a mark, and selects it.
@@ -102,7 +135,7 @@ pub fn Puzzle.ask_for_help(edit self) {
     stagehand.is_astray((old @props)[@selected], @figure.marks, old @props)
       and @figure.marks.has(@props[@selected])
       and stagehand.is_free(@props[@selected], @figure.marks, old @props)
-      and @times_helped == old @times_helped + 1
+      and @times_helped() == (old self).times_helped() + 1
   }
 
   // So asking again and again leads to a win.
@@ -127,20 +160,27 @@ pub fn Puzzle.ask_for_help(edit self) {
     @props[placing.prop].solid,
     @figure.marks[placing.mark].solid,
   )
+  @props[placing.prop].pose = @figure.marks[placing.mark].pose
+  @verdict = verdict_on(@figure.marks, @props)
+  @history.add_help(poses_of(@props), @selected, placing.prop)
   @selected = placing.prop
-  @put_selected(@figure.marks[placing.mark].pose)
-  @times_helped = one_more(@times_helped)
 }
 
-// This is apart so that help's claim can allow for this overflow, and for no other panic.
-fn one_more(count: Size) -> Size { count + 1 }
+pub fn Puzzle.restart(edit self) {
+  @history.add_restart(@selected)
+  self = Puzzle.of(@figure, @history, 0)
+}
 
-fn Puzzle.put_selected(edit self, pose: Pose) {
-  claim identical(@props[..], (old @props).with_item_at(@selected, Prop {
-    ..(old @props)[@selected],
-    pose,
-  }))
+// Returns false if there's no step to take back.
+pub fn Puzzle.undo(edit self) -> Bool {
+  selected = @history.undo() else return false
+  self = Puzzle.of(@figure, @history, selected)
+  true
+}
 
-  @props[@selected].pose = pose
-  @verdict = verdict_on(@figure.marks, @props)
+// Returns false if there's no step to do again.
+pub fn Puzzle.redo(edit self) -> Bool {
+  selected = @history.redo() else return false
+  self = Puzzle.of(@figure, @history, selected)
+  true
 }

@@ -81,22 +81,29 @@ test "from any arrangement, help wins in at most one request for each prop" (
   spots: [Spot; 7],
   first: u8,
 ) {
-  var puzzle = Puzzle.new(figures.all[level])
-  count = puzzle.props.size
-  for at in 0..count {
-    puzzle.select(at)
-    puzzle.put_selected(match spots[at] {
-      :anywhere(pose) => pose
-      :on_mark(mark) => puzzle.figure.marks[mark % count].pose
-    })
-  }
+  figure = figures.all[level]
+  count = figure.marks.size
+  poses = spots[..count].map(spot => match spot {
+    :anywhere(pose) => pose
+    :on_mark(mark) => figure.marks[mark % count].pose
+  })
 
-  puzzle.select(first % count)
+  var puzzle = Puzzle.of(figure, History.new(poses), first % count)
   while not puzzle.is_won() {
     before = copy puzzle.props
     puzzle.ask_for_help()
     expect puzzle.figure.marks.has(puzzle.props[puzzle.selected])
     expect not before.has(puzzle.props[puzzle.selected])
-    expect puzzle.props != before and puzzle.times_helped <= count
+    expect puzzle.props != before and puzzle.times_helped() <= count
   }
+}
+
+test "a stride stops at the move that wins, and is taken back whole" {
+  var poses = poses_of(figures.cottage.marks)
+  poses[0].across -= 2
+  var strider = Puzzle.of(figures.cottage, History.new(poses), 0), walker = copy strider
+  strider.stride(:right)
+  while not walker.is_won() { walker.move(:right) }
+  expect strider.is_won() and strider.props == walker.props
+  expect strider.undo() and poses_of(strider.props) == poses and not strider.is_won()
 }

@@ -39,8 +39,20 @@ pub fn Show.applaud(edit self, time: Duration) {
 pub fn Show.restart_figure(edit self) {
   claim @current == old @current and @keeps_the_others_of(old self)
 
-  @puzzles[@current] = Puzzle.new(@puzzle().figure)
+  @puzzles[@current].restart()
   @applause = 0s
+}
+
+pub fn Show.undo(edit self) {
+  claim @current == old @current and @keeps_the_others_of(old self)
+
+  if @puzzles[@current].undo() { @applause = 0s }
+}
+
+pub fn Show.redo(edit self) {
+  claim @current == old @current and @keeps_the_others_of(old self)
+
+  if @puzzles[@current].redo() { @applause = 0s }
 }
 
 pub fn Show.next_figure(edit self) { @skip(1) }

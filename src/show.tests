@@ -30,5 +30,8 @@ test "restarting a figure leaves the others alone" {
   show.go_on()
   show.win()
   show.restart_figure()
-  expect show.puzzle() == Puzzle.new(figures.fish) and show.puzzles[0].is_won()
+  (restarted, new) = (show.puzzle(), Puzzle.new(figures.fish))
+  expect restarted.figure == new.figure and restarted.props == new.props
+  expect restarted.verdict == new.verdict and restarted.selected == 0
+  expect restarted.times_helped() == 0 and show.puzzles[0].is_won()
 }

@@ -126,8 +126,8 @@ fn advice_on(verdict: Verdict) -> Str {
 }
 
 fn credit(puzzle: Puzzle) -> Text {
-  if puzzle.times_helped == 0 { return "{puzzle.figure.title}, all your own work" }
-  "{puzzle.figure.title}, with {puzzle.times_helped.with_noun("helping hand", "helping hands")}"
+  if puzzle.times_helped() == 0 { return "{puzzle.figure.title}, all your own work" }
+  "{puzzle.figure.title}, with {puzzle.times_helped().with_noun("helping hand", "helping hands")}"
 }
 
 fn meters(medium: Medium, verdict: Verdict) -> List<Run> {

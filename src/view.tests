@@ -350,10 +350,11 @@ test "the legend lists the keys that work, before a win and at the curtain call"
   before = words_of(player.press(""))
   expect before.ends_with(
     "Tab select ←→ slide ↑↓ raise +/- to/from lamp z/x turn c/v swivel Shift-arrow stride "
-      + "h place one for me r restart n/p figure q quit"
+      + "h help u/y undo/redo r reset n/p figure q quit"
   )
   _ = player.press("hhh")
-  expect words_of(player.wait()).ends_with("Enter go on r play it again n/p figure q quit")
+  expect words_of(player.wait())
+    .ends_with("Enter go on u/y undo/redo r play it again n/p figure q quit")
 }
 
 test "the curtain call says how often the player was helped" {
@@ -375,10 +376,13 @@ test "n and p look through the figures, and r starts one again" {
 test "r starts only the figure on the stage again, before a win or after one" {
   var player = Player.of_whole_show()
   _ = player.press("hhhnhn" + each("+", "hhhhhh"))
-  var expected = copy player.show.puzzles
-  expected[2] = Puzzle.new(figures.cat)
+  before = copy player.show.puzzles
   expect player.press("r").text().contains("★☆☆☆☆☆  3/6  The Cat")
-  expect player.show.puzzles == expected
+  for at in [0, 1, 3, 4, 5] { expect player.show.puzzles[at] == before[at] }
+  (restarted, new) = (player.show.puzzles[2], Puzzle.new(figures.cat))
+  expect restarted.figure == new.figure and restarted.props == new.props
+  expect restarted.verdict == new.verdict and restarted.selected == 0
+  expect restarted.times_helped() == 0
 }
 
 test "a win brings a curtain call, which ends and waits for the player" {
@@ -595,7 +599,7 @@ type Beats = Int where 0 <= it <= 20
 type Happening = resize(Window) | key(u8) | help | wait(Beats)
 type Happenings = List<Happening> where it.size <= 15
 
-const every_key: List<Text> = "\t \x1b[Z \r 1 2 3 h r n p \x1b[1;2C".split(' ')
+const every_key: List<Text> = "\t \x1b[Z \r 1 2 3 h r u y n p \x1b[1;2C".split(' ')
     .map(key => Text(key))
   + Move.all.map(move => Text(key_for(move)))
 
@@ -633,4 +637,61 @@ test "neither resizing, nor keys or time behind the notice, changes the game" (
   }
 
   expect player.resize((80, 24)).runs() == other.press("").runs()
+}
+
+// The number that's shown beside the selected prop.
+fn Player.selected_number(self) -> Int { @show.puzzle().selected + 1 }
+
+test "u takes a step back and y does it again, each with its selection" {
+  var player = Player.of_whole_show()
+  expect player.press("3zz1u").text().contains("turn 15°") and player.selected_number() == 3
+  first = player.press("U")
+  expect first.text().contains("turn 0°") and player.press("u").runs() == first.runs()
+  expect player.press("2Y").text().contains("turn 15°") and player.selected_number() == 3
+  last = player.press("c")
+  expect last.text().contains("turn 15°") and last.text().contains("swivel 30°")
+  expect player.press("y").runs() == last.runs()
+}
+
+test "a stride is one step, and a key that changes nothing is none" {
+  var player = Player.of_whole_show()
+  start = player.press("")
+  expect player.press("\x1b[1;2D".repeat(3) + "\x1b[D").text().contains("spill 42%")
+  expect player.press("u").text().contains("spill 50%")
+  expect player.press("u").runs() == start.runs() and start.text().contains("spill 56%")
+  expect player.press("ry").text().contains("spill 50%")
+}
+
+test "taking back a win gives up the star, and regaining it starts the curtain call afresh" {
+  var player = Player.of_whole_show()
+  won = player.press("hhh").runs()
+  later = player.wait_for(2s).runs()
+  expect player.press("y").runs() == later
+
+  words = words_of(player.press("u"))
+  expect words.starts_with("☆☆☆☆☆☆") and words.contains("uncovered 5% ██ spill 7%")
+  expect player.selected_number() == 2 and player.session.next_timeout() is none
+  for typed in ["y", "ru"] {
+    expect player.press(typed).runs() == won and player.wait_for(2s).runs() == later
+  }
+
+  expect words_of(player.press("")).contains("with 3 helping hands")
+  _ = player.press("uh")
+  expect words_of(player.wait_for(1s)).contains("with 4 helping hands")
+}
+
+test "the helping hands are the requests since the last r that stands" {
+  var player = Player.of_whole_show()
+  _ = player.press("hhhrhuu")
+  expect words_of(player.wait_for(1s)).contains("The Cottage, with 4 helping hands")
+  expect words_of(player.press("yy")).contains("uncovered 42% ██ spill 28%")
+  _ = player.press("hh")
+  expect words_of(player.wait_for(1s)).contains("The Cottage, with 3 helping hands")
+}
+
+test "the legends leave the pictures their rows" {
+  (columns, rows) = each((72, 22), (80, 24))
+  var player = Player.of_whole_show((columns, rows))
+  expect player.press("hhh").text().lines()[rows - 3].contains("goal: 10% each")
+  expect player.wait_for(1s).text().lines()[rows - 2].contains("with 3 helping hands")
 }
