@@ -1,4 +1,5 @@
 // The steps that the player has taken at one figure, and how often they've been helped.
+import bytes { Bytes }
 import ./pose { Pose }
 
 const max_steps = 500
@@ -35,6 +36,8 @@ pub type History {
       or (@steps[at].requests_at_restart > @steps[at - 1].requests_at_restart
         and @steps[at].poses == @start)
   }
+
+pub History is Bytes
 
 pub fn History.new(start: [Pose]) -> History {
   require not start.is_empty()

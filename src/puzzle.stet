@@ -51,7 +51,7 @@ pub fn Puzzle.new(figure: Figure) -> Puzzle {
   Puzzle.of(figure, History.new(wings[..figure.marks.size]), 0)
 }
 
-fn Puzzle.of(take figure: Figure, take steps: History, selected: Size) -> Puzzle {
+pub fn Puzzle.of(take figure: Figure, take steps: History, selected: Size) -> Puzzle {
   proved require steps.poses().size == figure.marks.size and selected < figure.marks.size
 
   poses = steps.poses()

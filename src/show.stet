@@ -19,6 +19,12 @@ pub fn Show.new(bill: [Figure]) -> Show {
   Show { puzzles: bill.map(figure => Puzzle.new(figure)) }
 }
 
+pub fn Show.of(take puzzles: List<Puzzle>, current: Size) -> Show {
+  proved require current < puzzles.size
+
+  Show { puzzles, current }
+}
+
 pub fn Show.puzzle(self) -> read Puzzle { @puzzles[@current] }
 
 pub fn Show.edit_puzzle(edit self, change: fn(edit Puzzle)) {
