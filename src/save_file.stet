@@ -1,0 +1,97 @@
+// The file that a game is kept in. Only one running game may use it at a time.
+import crc
+import file_details
+import io
+import system { FsError }
+import ./figures
+import ./saved_game { SavedGame, heading }
+
+pub type Problem =
+  | unreadable(FsError)
+  | not_a_game
+  | damaged
+  | no_folder
+  | in_use
+  | unwritable(FsError)
+
+// This follows the file's name.
+pub Problem is Shown {
+  fn text(self) -> LogLine {
+    match self {
+      :unreadable(reason) => "is unreadable: {reason}"
+      :not_a_game => "is not a saved game"
+      :damaged => "is damaged"
+      :no_folder => "is in a folder that's missing"
+      :in_use => "is in use by another game"
+      :unwritable(reason) => "can't be written: {reason}"
+    }
+  }
+}
+
+pub type SaveFile { pub readonly path: Path, lock: io.File? = none }
+
+pub fn SaveFile.new(path: Path) -> SaveFile { SaveFile { path } }
+
+// Keeps other games out, and returns the saved game, or none if there's no file yet.
+pub fn SaveFile.open(edit self) -> SavedGame? {
+  // A file that's refused gets no lock file beside it.
+  _ = load(@path)
+
+  // On a full or read-only disk the game can still be played, and each save tries the lock again.
+  @hold_lock() catch :unwritable(_) {}
+
+  // Another game may have saved just before it gave up the lock.
+  load(@path)
+}
+
+pub fn SaveFile.save(edit self, game: SavedGame) {
+  @hold_lock()
+
+  // Some other file may have been put there since the game began.
+  _ = load(@path)
+  io.save(@path, saved_game.encode(game)) catch e { fail problem_in_writing(e) }
+}
+
+fn load(path: Path) -> SavedGame? {
+  contents = {
+    // The heading is read first, since some other kind of file may be huge.
+    file = file_details.open_regular_file(path)
+    if file.read_exact(0, heading.size) != heading.bytes { fail Problem.not_a_game }
+    file.read_all()
+  } catch io.Error(e) {
+    if e.reason is :missing { return none }
+    fail Problem.unreadable(e.reason)
+  }
+
+  game = saved_game.decode(contents) else fail Problem.damaged
+  if not game.fits(figures.all) { fail Problem.damaged }
+  game
+}
+
+// The lock is on an empty file beside the saved one, which may not be there yet and is replaced at
+// each save. It ends with the program, however that ends.
+fn SaveFile.hold_lock(edit self) {
+  file_details.with_parent(file_details.resolve_link(@path), (folder, name) => {
+    file = folder.open_to_write(lock_name(name), durable: false)
+
+    // A lock on a file that's since been removed keeps nobody out.
+    if @lock is some(held) and held.stat().is_same_file(file.stat()) { return }
+    file.lock(0s)
+    @lock = file
+  }) catch e {
+    fail problem_in_writing(e)
+  }
+}
+
+// A name can't have more than 255 bytes, so a long one has no room for an ending.
+fn lock_name(name: Str) -> Text {
+  if name.size <= 240 { "{name}.in-use" } else { "{crc.crc32(0, name)}.in-use" }
+}
+
+fn problem_in_writing(error: io.Error) -> Problem {
+  match error.reason {
+    :missing => :no_folder
+    :busy => :in_use
+    else => :unwritable(error.reason)
+  }
+}

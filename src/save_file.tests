@@ -1,0 +1,98 @@
+import system { FakeDisk, FakeLog }
+import ./show { Show }
+
+with Fs, Disk, FileInfo, FileControl = FakeDisk.new(), Log = FakeLog.new()
+
+// Games are told apart here by the figure that's on the stage.
+fn game_at(current: Size) -> SavedGame {
+  SavedGame { ..SavedGame.of(Show.new(figures.all)), current }
+}
+
+fn game_in(path: Path) -> SavedGame? {
+  var file = SaveFile.new(path)
+  file.open()
+}
+
+fn keep(path: Path, game: SavedGame) {
+  var file = SaveFile.new(path)
+  file.save(game)
+}
+
+test "there's no game until one is saved, however long the file's name is" {
+  path = system.any_path("a".repeat(each(1, 240, 241, 255)))
+  expect game_in(path) is none and not io.exists(path)
+  keep(path, game_at(1))
+  expect game_in(path) == game_at(1)
+}
+
+test "a file that can't be opened is neither changed nor saved over" {
+  whole = saved_game.encode(game_at(1))
+  var flipped = copy whole
+  flipped[whole.size / 2] ^= 1
+  cases: List<(List<u8>, Problem)> = [
+    (copy whole[..whole.size / 2], :damaged),
+    (flipped, :damaged),
+    (saved_game.encode(game_at(6)), :damaged),
+    ([], :not_a_game),
+    (copy "hello".bytes, :not_a_game),
+  ]
+  (contents, problem) = cases[each(0..cases.size)]
+  io.save("a", contents)
+  expect game_in("a") fails refusal and refusal == problem
+  expect io.list_names(".") == ["a"]
+  expect keep("a", game_at(2)) fails _
+  expect io.read("a") == contents
+}
+
+test "a file that's unreadable or has no folder isn't taken for a new game" {
+  keep("a", game_at(1))
+  Fs.denied = ["a"]
+  expect game_in("a") fails :unreadable(:denied)
+  io.make_folders("d")
+  expect game_in("d") fails :unreadable(:is_folder)
+  expect game_in("nowhere/a") fails :no_folder
+}
+
+test "a file is in use by any of its names, before and after it's saved, and no other file is" {
+  io.make_folders("d")
+  file_details.make_symlink("d/a", "link")
+  var file = SaveFile.new("d/a")
+  _ = file.open()
+  if each(false, true) { file.save(game_at(1)) }
+  expect game_in("d/a") fails :in_use
+  expect game_in("d/../d/a") fails :in_use
+  expect game_in("link") fails :in_use
+  expect game_in("d/b") is none and game_in("a") is none
+}
+
+test "a game whose folder was replaced doesn't save over the game that's there now" {
+  io.make_folders("d")
+  var first = SaveFile.new("d/a"), second = SaveFile.new("d/a")
+  first.save(game_at(1))
+  io.rename("d", "away")
+  io.make_folders("d")
+  second.save(game_at(2))
+  expect first.save(game_at(3)) fails :in_use
+  expect load("d/a") == game_at(2)
+}
+
+test "a game opens where no lock can be made, and saves once one can" {
+  io.save("a", saved_game.encode(game_at(1)))
+  Fs.denied = ["a.in-use"]
+  var file = SaveFile.new("a")
+  expect file.open() == game_at(1)
+  expect file.save(game_at(2)) fails :unwritable(:denied)
+  Fs.denied = []
+  file.save(game_at(2))
+  expect game_in("a") fails :in_use
+}
+
+test "a power cut during a save leaves the old game or the new one" {
+  keep("a", game_at(1))
+  Disk.power_loss_after = each(0..10)
+  var is_saved = true
+  keep("a", game_at(2)) catch _ { is_saved = false }
+  Disk.restart(each(0..10))
+  found = game_in("a")
+  expect found == game_at(2) or (found == game_at(1) and not is_saved)
+}
