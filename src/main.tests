@@ -1,10 +1,17 @@
 // These tests run the real main on a fake terminal. Time is simulated, so waiting takes no time.
 import sockets { FakeSignals }
-import system { FakeEnv, FakeLog, FakeStdin, FakeStdout }
+import system { FakeDisk, FakeEnv, FakeLog, FakeStdin, FakeStdout }
 import unix { FakeTerminal }
 import extra/tui
 
-with Env = FakeEnv.new(),
+fn env_with_home() -> FakeEnv {
+  var env = FakeEnv.new()
+  env.vars["HOME"] = "."
+  env
+}
+
+with Env = env_with_home(),
+  Fs, Disk, FileInfo, FileControl = FakeDisk.new(),
   Log = FakeLog.new(),
   Signals = FakeSignals.new(),
   Stdin = FakeStdin { input: [], stays_open: true },
@@ -99,4 +106,9 @@ test "a terminal that has color gets pixels, and not glyphs" {
   Env.vars["TERM"] = each("xterm", "xterm-256color")
   Stdin.after(1s, "q")
   expect main() == 0 and Stdout.out.contains("▀") and not Stdout.out.contains("░")
+}
+
+test "with no HOME and neither option, it's a usage error" {
+  Env.vars.clear()
+  expect main() == 2 and Log.lines.any(line => line.contains("there's no HOME"))
 }

@@ -25,7 +25,7 @@ fn main() {
 }
 
 fn play(columns: tui.Dimension, rows: tui.Dimension) {
-  program = settings.program("PROGRAM") else panic("PROGRAM isn't set")
+  program = settings.text("PROGRAM") else panic("PROGRAM isn't set")
   options = exec.Start {
     input: :terminal,
     output: :terminal,
@@ -34,7 +34,7 @@ fn play(columns: tui.Dimension, rows: tui.Dimension) {
     input_permit: exec.any_input(),
   }
 
-  :started(child) = exec.start(program, options) else panic("it didn't start")
+  :started(child) = exec.start("{program} --no-save", options) else panic("it didn't start")
   terminal = Exec.stream(child, :input) else panic("it has no terminal")
   var screen = tui.Pane.new(columns, rows, 0)
   wait_for(terminal, edit screen, "The Cottage")
