@@ -46,6 +46,6 @@ None.
 - A file that's unreadable, damaged, not a saved game or in use, or whose folder is missing, gets one line that names it and says which, and exit 1, before the screen is taken over. Games on different files don't hinder each other. A symbolic link counts as the file that it leads to.
 - A folder that can't be written doesn't stop the game from starting. Its saves just fail.
 - A save also fails if the file has meanwhile become one that the game would refuse to open, and leaves it alone.
-- After a save fails, "Not saved" shows beside the meters or the curtain call's credit, or after the notice's words, until one succeeds. The next try is at the next change, or at the end. If that last one fails, a line says so once the terminal is back, and q exits with 1.
+- After a save fails, "Not saved" shows beside the meters or the curtain call's credit, or below the notice if there's room, until one succeeds. The next try is at the next change, or at the end. If that last one fails, a line says so once the terminal is back, and q exits with 1.
 - Giving both --save and --no-save, or neither when HOME is unset or empty, exits with 2.
 - Ctrl-C exits with 130, and having no terminal exits with 1.

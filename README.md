@@ -69,6 +69,6 @@ Indexes and arithmetic that aren't proved safe are checked as the program runs.
 | history | One figure's steps, and its count of helping hands |
 | puzzle, stagehand, show | One attempt at a figure, the help, and the order of play |
 | puzzle_proofs, stagehand_proofs | The proofs that moves and help lead to a win |
-| saved_game, save_file | What's kept of a game, and the file that it's in |
+| saved_game, save_file, autosave | What's kept of a game, the file that it's in, and when it's saved |
 | picture, screen_picture, stage_picture, curtain_call | Square pixels, and the three pictures |
 | keys, view, main | The keys, the layout and the terminal |

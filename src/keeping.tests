@@ -1,4 +1,5 @@
 // These tests run the real main again and again, or several at once, on a simulated machine.
+import io
 import extra/tui { Frame }
 import server/scenarios {
   HostProcess, main_host, read_file_bytes, run_command, start_command, wait, write_file,
@@ -96,5 +97,165 @@ test "--no-save plays a new game, and writes nothing" with scenarios {
     expect press(game, "h").contains("1/6")
     quit(game, "h")
     expect all_files() == before
+  })
+}
+
+type Leaving = q | ctrl_c | sigterm | hangup | closed_input | kill | power_cut | q_at_notice
+
+fn leave(game: HostProcess, how: Leaving) {
+  match how {
+    :q => quit(game)
+    :ctrl_c => game.type_text("\x03")
+    :sigterm => game.signal(:term)
+    :hangup => game.signal(:hup)
+    :closed_input => game.close_input()
+    :kill | :power_cut => {
+      wait(1s)
+      if how is :kill { game.signal(:kill) } else { scenarios.power_loss() }
+    }
+    :q_at_notice => {
+      game.resize(50, 16)
+      quit(game, "uu")
+    }
+  }
+
+  expect game.wait_for_exit(1s) is not none
+}
+
+test "the game is kept however it ends" with scenarios {
+  how = each(Leaving.all)
+  on_machine(() => {
+    first = begin()
+    first.type_text("hhh\r2zzzu")
+    wait(10ms)
+    leave(first, how)
+
+    game = begin()
+    expect press(game, "").starts_with("★☆☆☆☆☆ 2/6") and press(game, "").contains("turn 30°")
+    expect press(game, "y").contains("turn 45°")
+    expect press(game, "uuuu").contains("turn 0°") and press(game, "").starts_with("★☆☆☆☆☆")
+    expect press(game, "p").contains("The Cottage, with 3 helping hands")
+    expect press(game, "u").starts_with("☆☆☆☆☆☆")
+    quit(game)
+  })
+}
+
+test "only one game at a time may use a file, and a kill frees it" with scenarios {
+  on_machine(() => {
+    first = begin("--save a")
+    expect_refusal("a", "is in use by another game")
+    _ = press(first, "n")
+    expect read_file_bytes("a") is not none
+    expect_refusal("a", "is in use by another game")
+    for options in ["--save b", "--no-save"] { quit(begin(options), "h") }
+
+    leave(first, :kill)
+    next = begin("--save a")
+    expect press(next, "").contains("2/6")
+    quit(next)
+  })
+}
+
+test "nothing is saved while nothing changes" with scenarios {
+  on_machine(() => {
+    quit(begin(), "1uyr-")
+    expect read_file_bytes(".shadow-theater") is none
+
+    game = begin()
+    _ = press(game, "hhh")
+    scenarios.remove_file(".shadow-theater")
+    _ = press(game, "zhy")
+    quit(game)
+    expect read_file_bytes(".shadow-theater") is none
+  })
+}
+
+test "keys that never stop don't put off a save" with scenarios {
+  on_machine(() => {
+    game = begin()
+    for _ in 0..3 {
+      before = read_file_bytes(".shadow-theater")
+      for _ in 0..10 {
+        game.type_text("z")
+        wait(50ms)
+      }
+
+      expect read_file_bytes(".shadow-theater") != before
+    }
+
+    quit(game)
+  })
+}
+
+test "a slow disk holds up no key, and loses none that comes during a save" with scenarios {
+  on_machine(() => {
+    game = begin()
+    scenarios.set_disk_fault(:slow(500ms))
+    for turns in 1..=5 {
+      game.type_text("z")
+      wait(10ms)
+      expect screen_of(game).text().contains("turn {15 * turns}°")
+      wait(300ms)
+    }
+
+    game.type_text("q")
+    expect game.wait_for_exit(1m) == 0
+    scenarios.set_disk_fault(:ok)
+    next = begin()
+    expect press(next, "").contains("turn 75°")
+    quit(next)
+  })
+}
+
+fn rename(from: Path, to: Path) {
+  main_host().run_function(() => io.rename(from, to) catch e { panic("{e}") })
+}
+
+// Returns a game whose first step is saved in d/a, and whose second isn't, since d has gone away.
+fn game_without_its_folder() -> HostProcess {
+  write_file("d/other", "")
+  game = begin("--save d/a")
+  expect not press(game, "h").contains("Not saved")
+  rename("d", "away")
+  expect press(game, "h").contains("uncovered 5% ██ spill 7% goal: 10% each Not saved")
+  game
+}
+
+test "a save that failed is tried again at the next change" with scenarios {
+  on_machine(() => {
+    game = game_without_its_folder()
+    rename("away", "d")
+    expect press(game, "").contains("Not saved")
+    expect not press(game, "z").contains("Not saved")
+    quit(game)
+
+    next = begin("--save d/a")
+    for (typed, shown) in [
+      ("", "turn 15°"),
+      ("u", "spill 7%"),
+      ("u", "spill 28%"),
+      ("u", "spill 56%"),
+    ] {
+      expect press(next, typed).contains(shown)
+    }
+
+    quit(next)
+  })
+}
+
+test "a save that failed is tried again at the end, and q says if that fails too" with scenarios {
+  is_back_in_time = each(true, false)
+  on_machine(() => {
+    game = game_without_its_folder()
+    if is_back_in_time { rename("away", "d") }
+    game.type_text("q")
+    expect game.wait_for_exit(1s) == if is_back_in_time { 0 } else { 1 }
+    last_words = game.terminal_output().cut_text("\x1b[?1049l").1 else panic("it kept the screen")
+    expect last_words.contains("the game wasn't saved: d/a") == not is_back_in_time
+
+    if not is_back_in_time { rename("away", "d") }
+    next = begin("--save d/a")
+    expect press(next, "y").contains(if is_back_in_time { "spill 7%" } else { "spill 28%" })
+    quit(next)
   })
 }

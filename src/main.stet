@@ -5,8 +5,10 @@ import cli
 import io
 import screen_io { ScreenIo }
 import settings
+import tasks
 import terminal
 import extra/term_ui as ui
+import ./autosave { Autosave, Backlog }
 import ./figures
 import ./picture { Medium }
 import ./save_file { SaveFile }
@@ -25,13 +27,27 @@ Options is cli.Cli { save as "--save FILE" }
 // How long the program has to finish after a signal such as SIGTERM.
 const time_to_stop = 5s
 
-// Takes over the terminal, runs the view until it ends, and then puts the terminal back.
-fn run_on_screen(edit state: Show) -> ui.Ending {
+fn play(take show: Show, screen: terminal.Screen) -> ui.Ending {
   medium = Medium.of(terminal.palette(:output))
-  (ending, received) = terminal.full_screen(time_to_stop, screen => with ScreenIo = screen.io() {
-    ui.run(edit state, (edit draft, edit provider) => with ui.View = edit provider {
-      view.draw(edit draft, medium, screen.size())
+  options = ui.Options { redraw_on: autosave.problem_changed }
+  with ScreenIo = screen.io() {
+    ui.run(edit show, options, (edit draft, edit provider) => with ui.View = edit provider {
+      view.draw(edit draft, medium, screen.size(), is_unsaved: Autosave.problem() is not none)
+      Autosave.note(SavedGame.of(draft))
     })
+  }
+}
+
+// Takes over the terminal, runs the view until it ends, and then puts the terminal back. The last
+// save comes before that, so that a second Ctrl-C can't cut it short.
+fn run_on_screen(show: Show, edit kept_in: SaveFile?) -> ui.Ending {
+  (ending, received) = terminal.full_screen(time_to_stop, screen => {
+    edit file = kept_in else return play(show, screen)
+    tasks.cancel_when_with(
+      edit file,
+      () => play(show, screen),
+      (edit lent) => autosave.run(edit lent),
+    )
   })
 
   // If a signal stopped the program, it exits by that signal once main has returned.
@@ -64,20 +80,19 @@ pub fn main() -> u8 {
     if saved is some(game) { state = game.resume(figures.all) }
   }
 
-  at_start = SavedGame.of(state)
-  ending = run_on_screen(edit state) catch e {
-    return io.report(1, "shadow-theater: can't use the terminal: {e}")
-  }
+  with Autosave = Backlog.new(SavedGame.of(state)) {
+    ending = run_on_screen(state, edit kept_in) catch e {
+      return io.report(1, "shadow-theater: can't use the terminal: {e}")
+    }
 
-  var code: u8 = 0
-  if edit kept_in is some(file) and SavedGame.of(state) != at_start {
-    file.save(SavedGame.of(state)) catch problem {
+    var code: u8 = 0
+    if kept_in is some(file) and Autosave.problem() is some(problem) {
       code = io.report(1, "shadow-theater: the game wasn't saved: {file.path} {problem}")
     }
-  }
 
-  match ending {
-    :quit => code
-    :interrupted => 130  // as a shell reports Ctrl-C
+    match ending {
+      :quit => code
+      :interrupted => 130  // as a shell reports Ctrl-C
+    }
   }
 }

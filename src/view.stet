@@ -18,10 +18,13 @@ const min_rows = 22
 const beat = 50ms
 const strong = Style { bold: true }
 const faint = Style { dim: true }
+const alarming = Style { color: :red, bold: true }
+const warning = "Not saved"
 
 // `size` is the window's columns and rows right now. `ui.with_size` won't do, since it still gives
-// the old size to a timer that falls due along with a resize.
-pub fn draw(edit show: Show, medium: Medium, size: (Int, Int)) {
+// the old size to a timer that falls due along with a resize. `is_unsaved` is whether the last save
+// failed.
+pub fn draw(edit show: Show, medium: Medium, size: (Int, Int), is_unsaved: Bool) {
   // Nothing hurries the player.
   claim ui.is_pressed returned true or (old show).puzzle().is_won() or identical(show, old show)
 
@@ -38,7 +41,7 @@ pub fn draw(edit show: Show, medium: Medium, size: (Int, Int)) {
   (columns, rows) = size
   if columns < min_columns or rows < min_rows {
     keys.handle_at_notice()
-    notice(columns, rows)
+    notice(columns, rows, is_unsaved)
     return
   }
 
@@ -56,17 +59,27 @@ pub fn draw(edit show: Show, medium: Medium, size: (Int, Int)) {
 
   if show.applause < curtain_call.starts {
     pictures(medium, puzzle)
-    ui.styled_text(meters(medium, puzzle.verdict), wraps: false, align: :center)
+    status(meters(medium, puzzle.verdict), is_unsaved)
     legend(keys.puzzle_legend)
   } else {
     ui.canvas((edit frame) => curtain_call.draw(edit frame, medium, puzzle, show.applause))
-    ui.label(credit(puzzle), style: strong, align: :center)
+    status([Run { text: credit(puzzle), style: strong }], is_unsaved)
     legend(keys.won_legend)
   }
 }
 
+// The row below the pictures. The warning has a blank to balance it, so that nothing else moves.
+fn status(take runs: List<Run>, is_unsaved: Bool) {
+  if is_unsaved {
+    runs.insert(0, Run { text: " ".repeat(2 + warning.size) })
+    runs.push(Run { text: "  {warning}", style: alarming })
+  }
+
+  ui.styled_text(runs, wraps: false, align: :center)
+}
+
 // This wraps its own words, since `ui.text` would split one that's wider than the window.
-fn notice(columns: Int, rows: Int) {
+fn notice(columns: Int, rows: Int, is_unsaved: Bool) {
   text =
     "Make the window at least {min_columns} by {min_rows}. It's {columns} by {rows} now. q quits."
   ui.canvas((edit frame) => {
@@ -76,6 +89,8 @@ fn notice(columns: Int, rows: Int) {
       frame.put(column, row, word, Style {})
       column += word.size + 1
     }
+
+    if is_unsaved { frame.put(0, row + 1, warning, alarming) }
   })
 }
 

@@ -21,7 +21,13 @@ table key_for(move: Move) -> Str {
   :swivel_right => "v"
 }
 
-type Player { show: Show, session: ui.Session, size: (Int, Int), medium: Medium = :colors }
+type Player {
+  show: Show,
+  session: ui.Session,
+  size: (Int, Int),
+  medium: Medium = :colors,
+  is_unsaved: Bool = false,
+}
 
 fn Player.of(take show: Show, size: (Int, Int)) -> Player {
   Player { show, session: ui.Session.new(size), size }
@@ -38,7 +44,7 @@ fn Player.of_whole_show(size: (Int, Int) = (80, 24)) -> Player {
 fn Player.press(edit self, typed: Str) -> Frame {
   @session.send_keys(typed)
   @session.render((edit provider) => with ui.View = edit provider {
-    draw(edit @show, @medium, @size)
+    draw(edit @show, @medium, @size, @is_unsaved)
   })
 }
 
@@ -694,4 +700,19 @@ test "the legends leave the pictures their rows" {
   var player = Player.of_whole_show((columns, rows))
   expect player.press("hhh").text().lines()[rows - 3].contains("goal: 10% each")
   expect player.wait_for(1s).text().lines()[rows - 2].contains("with 3 helping hands")
+}
+
+test "the words Not saved hide and move nothing, backstage, at a curtain call or at the notice" {
+  var player = Player.of_whole_show()
+  _ = player.press(each("p", "phhhhhhh"))
+  _ = player.wait_for(1s)
+  saved = player.resize(each((72, 22), (73, 22), (80, 24), (50, 16))).text()
+  player.is_unsaved = true
+  unsaved = player.press("").text()
+  expect unsaved.contains("Not saved") and not saved.contains("Not saved")
+  for row, line in unsaved.replace("Not saved", "").trim_end().lines() {
+    expect line.trim_end() == saved.lines()[row].trim_end()
+  }
+
+  expect unsaved.words().count() == saved.words().count() + 2
 }

@@ -1,0 +1,57 @@
+// Saves the game soon after it changes, in a task of its own, so that no key waits for the disk.
+import tasks
+import ./save_file { Problem, SaveFile }
+import ./saved_game { SavedGame }
+
+// The changes that come within this time, as from a key that's held down, share one save.
+const pause = 200ms
+
+const changed = tasks.Notify.new()
+pub const problem_changed = tasks.Notify.new()
+
+// What the view and the saving task share.
+pub shared port Autosave = Backlog { note, is_due, problem, latest, end_save }
+
+pub type Backlog {
+  game: SavedGame,
+  changes: Size = 0,
+  changes_tried: Size = 0,   // How many of those the last save had, whether or not it succeeded.
+  failure: Problem? = none,  // Why the last save failed, if it did.
+}
+
+// The game that play begins with needs no saving.
+pub fn Backlog.new(take game: SavedGame) -> Backlog { Backlog { game } }
+
+pub fn Backlog.note(edit self, take game: SavedGame) {
+  if game == @game { return }
+  @game = game
+  @changes += 1
+  changed.wake_all()
+}
+
+pub fn Backlog.is_due(self) -> Bool { @changes_tried < @changes }
+
+pub fn Backlog.problem(self) -> Problem? { @failure }
+
+pub fn Backlog.latest(self) -> (SavedGame, Size) { (@game, @changes) }
+
+pub fn Backlog.end_save(edit self, changes: Size, failure: Problem?) {
+  if failure != @failure { problem_changed.wake_all() }
+  (@changes_tried, @failure) = (changes, failure)
+}
+
+// Saves the changes that are noted until it's canceled, and then whatever isn't saved yet.
+pub fn run(edit file: SaveFile) {
+  while changed.wait_until(() => Autosave.is_due()) and tasks.sleep(pause) is :woke {
+    save(edit file)
+  }
+
+  if Autosave.is_due() or Autosave.problem() is not none { save(edit file) }
+}
+
+fn save(edit file: SaveFile) {
+  (game, changes) = Autosave.latest()
+  var failure: Problem? = none
+  tasks.uncanceled(forever, () => file.save(game)) catch problem { failure = problem }
+  Autosave.end_save(changes, failure)
+}
