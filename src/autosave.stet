@@ -4,7 +4,7 @@ import ./save_file { Problem, SaveFile }
 import ./saved_game { SavedGame }
 
 // The changes that come within this time, as from a key that's held down, share one save.
-const pause = 200ms
+const pause = 100ms
 
 const changed = tasks.Notify.new()
 pub const problem_changed = tasks.Notify.new()
@@ -38,7 +38,10 @@ pub fn Backlog.latest(self) -> (SavedGame, Size) { (@game, @changes) }
 pub fn Backlog.end_save(edit self, changes: Size, failure: Problem?) {
   if failure != @failure { problem_changed.wake_all() }
   (@changes_tried, @failure) = (changes, failure)
+  changed.wake_all()
 }
+
+pub fn wait_until_tried() { _ = changed.wait_until(() => not Autosave.is_due()) }
 
 // Saves the changes that are noted until it's canceled, and then whatever isn't saved yet.
 pub fn run(edit file: SaveFile) {

@@ -27,14 +27,28 @@ Options is cli.Cli { save as "--save FILE" }
 // How long the program has to finish after a signal such as SIGTERM.
 const time_to_stop = 5s
 
+// Nothing can be saved while the program is suspended, so this has Ctrl-Z wait for the save.
+type SavingScreen {}
+
+SavingScreen is ScreenIo {
+  forward size, palette, is_full_screen, hold, release, draw, write, read, wait_for_resize
+
+  fn suspend(self) -> ScreenIo.suspend {
+    autosave.wait_until_tried()
+    ScreenIo.suspend()
+  }
+}
+
 fn play(take show: Show, screen: terminal.Screen) -> ui.Ending {
   medium = Medium.of(terminal.palette(:output))
   options = ui.Options { redraw_on: autosave.problem_changed }
   with ScreenIo = screen.io() {
-    ui.run(edit show, options, (edit draft, edit provider) => with ui.View = edit provider {
-      view.draw(edit draft, medium, screen.size(), is_unsaved: Autosave.problem() is not none)
-      Autosave.note(SavedGame.of(draft))
-    })
+    with ScreenIo = SavingScreen {} {
+      ui.run(edit show, options, (edit draft, edit provider) => with ui.View = edit provider {
+        view.draw(edit draft, medium, screen.size(), is_unsaved: Autosave.problem() is not none)
+        Autosave.note(SavedGame.of(draft))
+      })
+    }
   }
 }
 

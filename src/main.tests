@@ -112,3 +112,13 @@ test "with no HOME and neither option, it's a usage error" {
   Env.vars.clear()
   expect main() == 2 and Log.lines.any(line => line.contains("there's no HOME"))
 }
+
+test "a change is saved before Ctrl-Z suspends the game" {
+  run_as_written()
+  Stdin.after(1s, "h\x1a")
+  Stdin.after(2s, "q")
+  always(
+    () => Fs.files.has(".shadow-theater") or not Stdout.out.contains("\x1b[?1049l"),
+    () => { expect main() == 0 },
+  )
+}
