@@ -71,7 +71,8 @@ fn load(path: Path) -> SavedGame? {
 // The lock is on an empty file beside the saved one, which may not be there yet and is replaced at
 // each save. It ends with the program, however that ends.
 fn SaveFile.hold_lock(edit self) {
-  file_details.with_parent(file_details.resolve_link(@path), (folder, name) => {
+  target = file_details.resolve_link(@path) catch e { fail Problem.unreadable(e.reason) }
+  file_details.with_parent(target, (folder, name) => {
     file = folder.open_to_write(lock_name(name), durable: false)
 
     // A lock on a file that's since been removed keeps nobody out.

@@ -96,3 +96,10 @@ test "a power cut during a save leaves the old game or the new one" {
   found = game_in("a")
   expect found == game_at(2) or (found == game_at(1) and not is_saved)
 }
+
+test "a link into a missing folder, as on a disk that isn't plugged in, is refused" {
+  io.make_folders("d")
+  file_details.make_symlink("d/a", "link")
+  io.remove("d")
+  expect game_in("link") fails :unreadable(_)
+}
