@@ -259,3 +259,27 @@ test "a save that failed is tried again at the end, and q says if that fails too
     quit(next)
   })
 }
+
+test "whatever fails as it saves, the next game starts, and is one that was played" with scenarios {
+  on_machine(() => {
+    quit(begin(), "z")
+    code = simulate(() => {
+      game = start_command("", has_terminal: true)
+      for typed in ["z", "zq"] {
+        wait(1s)
+        game.type_text(typed)
+      }
+
+      ended = game.wait_for_exit(1m)
+      game.signal(:kill)
+      ended
+    })
+
+    scenarios.power_loss()
+    next = begin()
+    words = press(next, "")
+    expect ["turn 15°", "turn 30°", "turn 45°"].any(turn => words.contains(turn))
+    if code == 0 { expect words.contains("turn 45°") }
+    quit(next)
+  })
+}

@@ -3,6 +3,7 @@
 import ./figures
 import ./pose { Move }
 import ./prop { Prop }
+import ./saved_game { SavedGame }
 import ./show { Show }
 
 type Action = move(Move) | stride(Move) | help | restart | undo | redo | next_prop | next_figure
@@ -63,5 +64,17 @@ test "steps and helping hands match the model" (is_nearly_won: Bool, actions: Ac
 
     expect show.puzzles[figure].times_helped() == model.helping_hands()
     expect show.puzzles[1 - figure] == other
+  }
+}
+
+test "saving and resuming after every action makes no difference" (actions: Actions) {
+  bill = [figures.cottage, figures.fish]
+  var stayed = Show.new(bill), came_back = Show.new(bill)
+  for action in actions {
+    act(edit stayed, action)
+    act(edit came_back, action)
+    contents = saved_game.encode(SavedGame.of(came_back))
+    came_back = saved_game.decode(contents)?.resume(bill) else panic("it didn't read back")
+    expect came_back == stayed
   }
 }

@@ -1,6 +1,8 @@
 // Plays the built program, PROGRAM, on a terminal of its own: the first figure by hand, and the
-// rest with help. It does that on an ordinary terminal and on a very large one.
+// rest with help. It does that on an ordinary terminal and on a very large one. Then it fills
+// every figure's steps, which makes the largest saved game, and comes back to that.
 import exec
+import io
 import net
 import settings
 import tasks
@@ -22,18 +24,16 @@ const up = "\x1b[A"
 fn main() {
   play(80, 24)
   play(400, 110)
+  io.with_temp_folder(folder => keep_the_largest_game(folder))
+}
+
+fn on_terminal(columns: tui.Dimension, rows: tui.Dimension) -> exec.Start {
+  exec.Start { input: :terminal, output: :terminal, rows, columns, input_permit: exec.any_input() }
 }
 
 fn play(columns: tui.Dimension, rows: tui.Dimension) {
   program = settings.text("PROGRAM") else panic("PROGRAM isn't set")
-  options = exec.Start {
-    input: :terminal,
-    output: :terminal,
-    rows,
-    columns,
-    input_permit: exec.any_input(),
-  }
-
+  options = on_terminal(columns, rows)
   :started(child) = exec.start("{program} --no-save", options) else panic("it didn't start")
   terminal = Exec.stream(child, :input) else panic("it has no terminal")
   var screen = tui.Pane.new(columns, rows, 0)
@@ -53,6 +53,53 @@ fn play(columns: tui.Dimension, rows: tui.Dimension) {
 
   terminal.add("\rhhhhhhh".repeat(5).bytes)
   wait_for(terminal, edit screen, "That's the whole show.")
+  quit(child, terminal)
+}
+
+fn keep_the_largest_game(folder: Path) {
+  var bursts = List<(Text, Text)>()
+  for _ in 0..6 {
+    bursts.push(("n3", "turn 0°"))
+    bursts += turning("z", 0, 502)
+  }
+
+  play_in(folder, bursts)
+
+  // Of 502 presses, the last two find no step. Selecting another prop shows that they're over.
+  bursts = turning("u", 502, 2) + [("uu1", "turn 0°"), ("3", "turn 30°")]
+  bursts += turning("y", 2, 502) + [("yy1", "turn 0°"), ("3", "turn 330°")]
+  play_in(folder, bursts)
+}
+
+// Returns short bursts of a key that takes a prop from one number of turns to another.
+fn turning(key: Str, from: Int, to: Int) -> List<(Text, Text)> {
+  var bursts = List<(Text, Text)>(), turns = from
+  while turns != to {
+    change = (to - turns).clamp(-20, 20)
+    turns += change
+    bursts.push((key.repeat(change.abs()), "turn {turns * 15 % 360}°"))
+  }
+
+  bursts
+}
+
+// Starts a game that's kept in the folder. Types each burst of keys, and waits for its text.
+fn play_in(folder: Path, bursts: [(Text, Text)]) {
+  program = settings.text("PROGRAM") else panic("PROGRAM isn't set")
+  options = exec.Start { ..on_terminal(80, 24), folder }
+  :started(child) = exec.start("{program} --save game", options) else panic("it didn't start")
+  terminal = Exec.stream(child, :input) else panic("it has no terminal")
+  var screen = tui.Pane.new(80, 24, 0)
+  wait_for(terminal, edit screen, "The Cottage")
+  for (keys, shown) in bursts {
+    terminal.add(keys.bytes)
+    wait_for(terminal, edit screen, shown)
+  }
+
+  quit(child, terminal)
+}
+
+fn quit(child: exec.Child, terminal: net.Conn) {
   terminal.add("q".bytes)
 
   // Read to the end, since it can't end while the terminal's buffer is full.
