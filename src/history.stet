@@ -104,6 +104,9 @@ fn History.add(edit self, take step: Step) {
 
 // Returns the prop to select, or none if there's no step to take back.
 pub fn History.undo(edit self) -> Size? {
+  claim @is_behind(old self, Int(result is not none))
+  claim if old @latest > 0 { result == @steps[old @latest].selected_before } else { result is none }
+
   if @latest == 0 { return none }
   @latest -= 1
   @steps[@latest + 1].selected_before
@@ -111,6 +114,9 @@ pub fn History.undo(edit self) -> Size? {
 
 // Returns the prop to select, or none if there's no step to do again.
 pub fn History.redo(edit self) -> Size? {
+  claim (old self).is_behind(self, Int(result is not none))
+  claim result == @steps.get(old @latest + 1)?.selected_after
+
   if @latest == @steps.size - 1 { return none }
   @latest += 1
   @steps[@latest].selected_after
@@ -131,4 +137,12 @@ pub spec fn History.is_a_step_on_from(
     and every back in 0..@latest {
       @steps[@latest - 1 - back] == before.steps[before.latest - back]
     }
+}
+
+// It's the same as `other`, but for having taken back `count` more steps.
+pub spec fn History.is_behind(self, other: History, count: Int) -> Bool {
+  @latest == other.latest - count
+    and @steps == other.steps
+    and @requests == other.requests
+    and @start == other.start
 }

@@ -47,6 +47,14 @@ pub type Puzzle {
   // Nothing that the player does changes the figure.
   claim every method { identical(@figure, old @figure) }
 
+  // Help can't be passed off as the player's own work. The count falls only when every prop goes
+  // back to where it started.
+  claim every method {
+    @times_helped() >= (old self).times_helped() or @history.poses() == old @history.start
+  }
+
+  claim every method { @history.start == old @history.start }
+
 pub fn Puzzle.new(figure: Figure) -> Puzzle {
   Puzzle.of(figure, History.new(wings[..figure.marks.size]), 0)
 }
@@ -73,6 +81,13 @@ pub proof fn only_the_shadow_counts(marks: [Prop], some_props: [Prop], other_pro
 
 pub proof fn the_marks_win(puzzle: Puzzle) {
   claim if identical(puzzle.props, puzzle.figure.marks) { puzzle.is_won() }
+}
+
+pub proof fn the_rest_follows(a: Puzzle, b: Puzzle) {
+  require identical(a.figure, b.figure) and a.history == b.history and a.selected == b.selected
+  claim identical(a, b)
+
+  prove identical(a.props, b.props)
 }
 
 pub fn Puzzle.is_won(self) -> Bool {
@@ -108,6 +123,8 @@ pub fn Puzzle.move(edit self, move: Move) {
       }
   }
 
+  claim @is_at_most_a_step_on_from(old self) and @times_helped() == (old self).times_helped()
+
   if @is_won() { return }
   @props[@selected].pose = @props[@selected].pose.after(move)
   @verdict = verdict_on(@figure.marks, @props)
@@ -116,6 +133,12 @@ pub fn Puzzle.move(edit self, move: Move) {
 
 // Makes several moves as one step, and stops at one that wins.
 pub fn Puzzle.stride(edit self, move: Move) {
+  claim every at in 0..@props.size {
+    (at == old @selected and not (old self).is_won()) or @props[at].pose == (old @props)[at].pose
+  }
+
+  claim @is_at_most_a_step_on_from(old self)
+
   for _ in 0..stride_length {
     if @verdict.is_win() { break }
     @props[@selected].pose = @props[@selected].pose.after(move)
@@ -144,6 +167,7 @@ pub fn Puzzle.ask_for_help(edit self) {
       == stagehand.count_free(@figure.marks, old @props) - 1
   }
 
+  claim @is_at_most_a_step_on_from(old self)
   claim never panics except [one_more]
   claim terminates
 
@@ -167,12 +191,21 @@ pub fn Puzzle.ask_for_help(edit self) {
 }
 
 pub fn Puzzle.restart(edit self) {
+  claim @is_at_most_a_step_on_from(old self)
+
   @history.add_restart(@selected)
   self = Puzzle.of(@figure, @history, 0)
 }
 
 // Returns false if there's no step to take back.
 pub fn Puzzle.undo(edit self) -> Bool {
+  claim result == (old @history.latest > 0) and (result or identical(self, old self))
+  claim @times_helped() >= (old self).times_helped()
+  claim if result {
+    @history.is_behind(old @history, 1)
+      and @selected == @history.steps[@history.latest + 1].selected_before
+  }
+
   selected = @history.undo() else return false
   self = Puzzle.of(@figure, @history, selected)
   true
@@ -180,7 +213,23 @@ pub fn Puzzle.undo(edit self) -> Bool {
 
 // Returns false if there's no step to do again.
 pub fn Puzzle.redo(edit self) -> Bool {
+  claim result == (old @history.latest + 1 < @history.steps.size)
+    and (result or identical(self, old self))
+  claim if result {
+    (old @history).is_behind(@history, 1)
+      and @selected == @history.steps[@history.latest].selected_after
+  }
+
   selected = @history.redo() else return false
   self = Puzzle.of(@figure, @history, selected)
   true
+}
+
+// If a pose or the count of helping hands has changed, that was one step. Otherwise there was none.
+spec fn Puzzle.is_at_most_a_step_on_from(self, before: Puzzle) -> Bool {
+  if @history.poses() == before.history.poses() and @times_helped() == before.times_helped() {
+    @history == before.history
+  } else {
+    @history.is_a_step_on_from(before.history, before.selected, @selected)
+  }
 }

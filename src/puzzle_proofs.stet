@@ -1,5 +1,5 @@
-// Promises about whole runs of play. The game doesn't call these functions. Each plays a puzzle out
-// from however its props stand, and claims that it's then won.
+// Promises about whole runs of play. The game doesn't call these functions. Each plays a puzzle on
+// from however its props stand, and claims how that ends.
 part of puzzle
 
 // Returns how many requests it took.
@@ -52,7 +52,29 @@ fn Puzzle.walk(edit self, at: Size, to: Pose) {
     invariant @selected == at and identical(@figure, old @figure)
     invariant @is_won() or @props[at].pose == pose.after_all(from, moves[..done])
     invariant if (old self).is_won() { @is_won() }
+    invariant @times_helped() == (old self).times_helped() and @history.start == old @history.start
 
     @move(move)
+  }
+}
+
+// Takes back any number of steps, and does them again.
+pub fn go_back_and_return(edit puzzle: Puzzle, count: Size) {
+  require count <= puzzle.history.latest
+  claim identical(puzzle.props, old puzzle.props) and puzzle.history == old puzzle.history
+
+  spec before = puzzle.history
+  for undone in 0..count {
+    invariant identical(puzzle.figure, old puzzle.figure)
+    invariant puzzle.history.is_behind(before, undone)
+
+    _ = puzzle.undo()
+  }
+
+  for redone in 0..count {
+    invariant identical(puzzle.figure, old puzzle.figure)
+    invariant puzzle.history.is_behind(before, count - redone)
+
+    _ = puzzle.redo()
   }
 }

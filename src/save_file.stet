@@ -34,6 +34,8 @@ pub fn SaveFile.new(path: Path) -> SaveFile { SaveFile { path } }
 
 // Keeps other games out, and returns the saved game, or none if there's no file yet.
 pub fn SaveFile.open(edit self) -> SavedGame? {
+  claim never uses files except [files.read, SaveFile.hold_lock]
+
   // A file that's refused gets no lock file beside it.
   _ = load(@path)
 
@@ -45,6 +47,11 @@ pub fn SaveFile.open(edit self) -> SavedGame? {
 }
 
 pub fn SaveFile.save(edit self, game: SavedGame) {
+  // It only writes over a saved game, and never one that another game is using.
+  claim before io.save(path, _, _) { SaveFile.hold_lock returned _ and load(path) returned _ }
+  claim if succeeds { io.save returned _ }
+  claim never uses files except [files.read, SaveFile.hold_lock, io.save]
+
   @hold_lock()
 
   // Some other file may have been put there since the game began.

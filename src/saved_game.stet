@@ -30,6 +30,12 @@ pub fn SavedGame.fits(self, bill: [Figure]) -> Bool {
 
 pub fn SavedGame.resume(self, bill: [Figure]) -> Show {
   require @fits(bill)
+  claim result.puzzles.size == bill.size and result.current == @current and result.applause == 0s
+  claim every at in 0..bill.size {
+    identical(result.puzzles[at].figure, bill[at])
+      and result.puzzles[at].history == @attempts[at].history
+      and result.puzzles[at].selected == @attempts[at].selected
+  }
 
   puzzles = List.filled_by(
     bill.size,
@@ -38,11 +44,26 @@ pub fn SavedGame.resume(self, bill: [Figure]) -> Show {
   Show.of(puzzles, @current)
 }
 
+pub proof fn nothing_is_left_out(show: Show, bill: [Figure]) {
+  require bill.size == show.puzzles.size
+  require every at in 0..bill.size { identical(show.puzzles[at].figure, bill[at]) }
+  claim SavedGame.of(show).fits(bill)
+  claim identical(SavedGame.of(show).resume(bill).puzzles, show.puzzles)
+  claim SavedGame.of(show).resume(bill).current == show.current
+
+  resumed = SavedGame.of(show).resume(bill)
+  prove every at in 0..bill.size { identical(resumed.puzzles[at], show.puzzles[at]) } by {
+    puzzle.the_rest_follows(resumed.puzzles[at], show.puzzles[at])
+  }
+}
+
 // The bytes are this heading, a checksum of the game, and the game.
 pub const heading = "Shadow Theater saved game\n"
 const game_offset = heading.size + 4
 
 pub fn encode(game: SavedGame) -> List<u8> {
+  claim decode(result) == game
+
   encoded = bytes.encode(game)
   var contents = copy heading.bytes
   contents.put_be32(crc.crc32(0, encoded))
