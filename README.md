@@ -24,13 +24,28 @@ Without color, the figure is `░` where it's uncovered, and the shadow is `█`
 | u and y | Takes back the figure's last step, or does it again, even after a win |
 | n and p | Goes to the next or the previous figure |
 | Enter | Goes on after a win |
-| q | Quits. Nothing is saved |
+| q | Quits, and keeps the game for next time |
 
 A step is a move, a stride, a request for help or an r that changes something, and each figure keeps its last 500. Help that you take back still counts as a helping hand.
 
 A capital does just what its small letter does, so Caps Lock makes no difference.
 
 You win when no more than 10% of the figure is uncovered, the spill is no more than 10% of the figure's area, and no part of the figure or the shadow is more than two steps, across or up, from the other. So the rabbit's tail needs shadow on it or close to it, but any prop may cast that. You don't always need every prop: the cat can be made with an ear hidden in its head, and the ship with its mast hidden in its hull, if other props are moved to make up for them.
+
+## Keeping the game
+Each change is saved within a second, and the next game carries on from there, with all its steps.
+
+| Option | Where the game is kept |
+|-|-|
+| neither | In `.shadow-theater`, in your HOME folder |
+| `--save FILE` | In FILE. If there's no such file yet, a new game begins |
+| `--no-save` | Nowhere. It plays a new game, and reads and writes nothing |
+
+Giving both, or neither when there's no HOME, exits with 2. If the file is unreadable, damaged or not a saved game, or its folder is missing, or another game is using it, the program says which, leaves the file alone and exits with 1.
+
+If a save fails, you play on and see "Not saved". It's tried again at the next change and at the end. If that last try fails, you're told so, and q exits with 1.
+
+Beside the file is an empty one whose name ends in `.in-use`, which a running game locks. It stays afterward, and hinders nothing.
 
 ## What's proved
 A *mark* is a pose that one of a figure's props had when the figure was drawn.
@@ -44,6 +59,11 @@ A *mark* is a pose that one of a figure's props had when the figure was drawn.
 - **Nothing hurries you.** Until the figure on the stage is made, the view changes nothing in the game unless a key is pressed. That the picture stays still too is only tested.
 - **A small window.** With fewer than 72 columns or 22 rows, no key and no passing time changes the game or its curtain call. In any window, only a key changes an arrangement or which figure is on the stage. That the size is the window's present one, that a key isn't kept for later, and that the game plays from 72 by 22 up are only tested.
 - **The other figures** keep their arrangements: no key changes a figure that isn't on the stage. Going on after a win always comes to a figure that hasn't been made, if there is one. That Enter goes on, that leaving a figure keeps its own arrangement, and that r puts its props back are only tested.
+- **A step.** A move, a stride, help or a restart adds one step just when it changes a pose or the count of helping hands. That discards the steps that could be redone, and keeps the last 500 of the rest, counting itself. How far a stride goes is only tested.
+- **Taking steps back** restores the props and the selection from just before the step, and doing it again those from just after. Going back any number of steps and then forward again returns the same arrangement and helping hands. That u and y are the keys for those, and that the curtain call starts afresh, are only tested.
+- **Helping hands.** Each request adds one, and taking a step back never lowers the count. It falls only when every prop goes back to where it started. The exact count after a restart is taken back or done again is only tested.
+- **A kept game** reads back from its bytes as it was, and resuming it gives the same figure on the stage, and every figure just as it was left. When it's saved, and that the program resumes what it read, are only tested.
+- **A file that can't be opened isn't overwritten.** A save writes only by Stet's all-or-nothing `io.save`, and only after it has checked the lock and loaded what's there. That those checks refuse a file that's in use, damaged or not a saved game is only tested.
 
 The proofs take Stet's libraries on trust, and suppose that memory doesn't run out.
 
@@ -55,6 +75,7 @@ The proofs take Stet's libraries on trust, and suppose that memory doesn't run o
 - That the terminal's size doesn't change a verdict.
 - That a prop that's left out leaves something uncovered on the screen, and that the overhead view's words can be read, in the smallest windows and in generated ones.
 - The overhead view: each sample's outline, which prop hides which, the props' colors, the beam and the list of props.
+- That the game is kept however it ends, that a kill, a power cut or a failing disk leaves a whole game, and that a slow disk holds up no key, on a simulated machine. Also the options, the refusals and "Not saved".
 - The keys and their capitals, the meters, the advice, the notice in a small window, the curtain call and its timing, drawing without color, and putting the terminal back.
 
 Indexes and arithmetic that aren't proved safe are checked as the program runs.
