@@ -83,13 +83,6 @@ pub proof fn the_marks_win(puzzle: Puzzle) {
   claim if identical(puzzle.props, puzzle.figure.marks) { puzzle.is_won() }
 }
 
-pub proof fn the_rest_follows(a: Puzzle, b: Puzzle) {
-  require identical(a.figure, b.figure) and a.history == b.history and a.selected == b.selected
-  claim identical(a, b)
-
-  prove identical(a.props, b.props)
-}
-
 pub fn Puzzle.is_won(self) -> Bool {
   // The other claims all go by this function, so it's tied to the rule that judge.compare proves.
   claim result

@@ -52,7 +52,6 @@ fn Puzzle.walk(edit self, at: Size, to: Pose) {
     invariant @selected == at and identical(@figure, old @figure)
     invariant @is_won() or @props[at].pose == pose.after_all(from, moves[..done])
     invariant if (old self).is_won() { @is_won() }
-    invariant @times_helped() == (old self).times_helped() and @history.start == old @history.start
 
     @move(move)
   }

@@ -50,11 +50,6 @@ pub proof fn nothing_is_left_out(show: Show, bill: [Figure]) {
   claim SavedGame.of(show).fits(bill)
   claim identical(SavedGame.of(show).resume(bill).puzzles, show.puzzles)
   claim SavedGame.of(show).resume(bill).current == show.current
-
-  resumed = SavedGame.of(show).resume(bill)
-  prove every at in 0..bill.size { identical(resumed.puzzles[at], show.puzzles[at]) } by {
-    puzzle.the_rest_follows(resumed.puzzles[at], show.puzzles[at])
-  }
 }
 
 // The bytes are this heading, a checksum of the game, and the game.
