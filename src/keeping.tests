@@ -261,6 +261,7 @@ test "a save that failed is tried again at the end, and q says if that fails too
 }
 
 test "whatever fails as it saves, the next game starts, and is one that was played" with scenarios {
+  set_time_limit(120s)
   on_machine(() => {
     quit(begin(), "z")
     code = simulate(() => {
