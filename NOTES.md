@@ -1,7 +1,7 @@
 # Notes
 
 ## Open questions about the spec
-None.
+- What should help do when every prop is in place, but the shadow doesn't win? Passing over them all would break rule 6. So it takes the first that isn't exactly on its mark, going round from the selected one, and puts it exactly on that same mark.
 
 ## Rules that must always hold
 1. I can make every figure with the props and the keys that I'm given, whatever I've done so far.
@@ -17,6 +17,7 @@ None.
 11. Taking steps back gives me exactly the arrangements that I had, doing them again returns me exactly, and neither touches another figure or passes off a helped win as all my own work.
 12. Quitting and coming back makes no difference: every key, u and y included, then does just what it would have done had I stayed.
 13. My saved game is never left half written, and a file that the game couldn't open is never overwritten.
+14. While any prop is close to no mark, help never moves one that I've brought close and that has its mark to itself, nor puts a twin on that mark.
 
 ## Other rules
 - A character cell is taken to be twice as tall as it's wide.
@@ -33,7 +34,9 @@ None.
 - Props pass through each other, so no move and no help is ever blocked by another prop.
 - Help may be asked for again and again, and places one prop each time.
 - The helping hands that the curtain call gives are all my requests since I pressed the last r that stands, or else since the beginning, including those that I took back. y isn't a request, and an r that y does again still counts from when it was pressed.
-- Help places the selected prop, or the next one if that's already in place, and selects it. Props of the same shape and size may take each other's places, and one that's placed goes to the nearest that's free.
+- Help takes the first prop that isn't in place, going round from the selected one, puts it exactly on the nearest free mark, and selects it. Twins, which have the same shape and size, may take each other's marks.
+- A prop is close to a mark of its own shape and size if no part of its shadow, or of the one that it would cast there, is more than two steps, across or up, from the other, measured as for a win. It's exactly on the mark if the two shadows are the same.
+- A close prop is in place, and its mark isn't free. Of twins that are close to one mark, only one is in place: one that's exactly on it, and if that doesn't decide, the one that help would come to last.
 - Any figure can be played at any time, and keeps its arrangement while another is on the stage. Coming back to one that's been made replays its curtain call, and restarting it gives up its star.
 - Enter skips the figures that have been made, until they all have.
 - A step is one move, stride, request for help or r that changes a pose or the count of helping hands. Selecting a prop or a figure isn't one. An r that isn't a step still selects the first prop.
