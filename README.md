@@ -26,6 +26,12 @@ Without color, the figure is `░` where it's uncovered, and the shadow is `█`
 | Enter | Goes on after a win |
 | q | Quits, and keeps the game for next time |
 
+Help takes the first prop that isn't in place, going round from the selected one, puts it exactly on the nearest free mark, and selects it. A *mark* is a pose that one of a figure's props had when the figure was drawn. *Twins*, which have the same shape and size, may take each other's marks.
+
+- A prop is in place if it's *close* to a mark of its own shape and size: no part of its shadow, or of the shadow that it would cast there, is more than two steps, across or up, from the other. Help leaves it where you put it, and doesn't count its mark as free.
+- A mark has room for one prop. If twins are close to the same mark, one that's exactly on it keeps it. If that doesn't decide, the one that help would come to last keeps it. The others aren't in place.
+- If every prop is in place and you still haven't won, help takes the first that's a little off, and puts it exactly on its mark.
+
 A step is a move, a stride, a request for help or an r that changes something, and each figure keeps its last 500. Help that you take back still counts as a helping hand.
 
 A capital does just what its small letter does, so Caps Lock makes no difference.
@@ -48,8 +54,6 @@ If a save fails, you play on and see "Not saved". It's tried again at the next c
 Beside the file is an empty one whose name ends in `.in-use`, which a running game locks. It stays afterward, and hinders nothing.
 
 ## What's proved
-A *mark* is a pose that one of a figure's props had when the figure was drawn.
-
 - **The rule for a win** is exactly the one above, applied to a grid of points. A shadow whose area is more than a tenth larger or smaller than the figure's never wins, and a perfect match always does. That the grid covers the screen evenly, with 96 by 80 points, is only tested.
 - **Only the shadow counts.** A figure is won just when the props, as they stand, meet that rule. Any two arrangements that shade the same points get the same verdict, and a point is shaded just when some prop shades it. Which points one prop shades is only tested.
 - **The amounts** that the judge reports as uncovered and as spill are the true counts of those points, and a percentage is rounded up. Showing them on the meters is only tested.

@@ -65,6 +65,13 @@ pub fn compare(figure: Silhouette, shadow: Silhouette) -> Verdict {
   }
 }
 
+// Whether every part of each shape is as near to the other as a win needs, whatever their areas.
+pub fn are_near(a: Silhouette, b: Silhouette) -> Bool {
+  claim result == (is_all_near(a, b) and is_all_near(b, a))
+
+  not strays_from(a, b) and not strays_from(b, a)
+}
+
 fn area_outside(shape: Silhouette, other: Silhouette) -> Size {
   claim result == exposed(shape, other)
 

@@ -44,3 +44,16 @@ test "different props that cast the same shadow win" {
   side_on = Prop { ..drum, pose: Pose { ..drum.pose, swivel: 0 } }
   expect not compare(figure, silhouette.cast_by([side_on])).is_win()
 }
+
+test "two shapes are near within two steps each way, whatever their areas" {
+  speck = boxes([(0.0, 0.0, 1.0, 1.0)])
+  (other, is_near_enough) = each(
+    ((2.0, 2.0, 3.0, 3.0), true),
+    ((-2.0, -2.0, 3.0, 3.0), true),
+    ((0.0, 0.0, 3.5, 1.0), false),
+    ((0.0, -2.5, 1.0, 1.0), false),
+  )
+
+  expect are_near(speck, boxes([other])) == is_near_enough
+  expect are_near(boxes([other]), speck) == is_near_enough
+}

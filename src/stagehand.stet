@@ -1,6 +1,7 @@
 // Chooses a prop to place for the player, and the mark to put it on.
 part stagehand_proofs
 
+import ./judge
 import ./prop { Prop }
 import ./silhouette { sample_count, shades }
 import ./solid { Solid }
@@ -8,8 +9,8 @@ import ./solid { Solid }
 // Positions in the lists of props and of marks.
 pub data Placing { prop: Size, mark: Size }
 
-// Chooses the first prop from `selected` on that isn't on a mark yet, and a free mark for it.
-// Returns none if every prop is on one. Each prop has the solid of the mark at its own position,
+// Chooses the first prop from `selected` on that isn't in place, and a free mark for it. Returns
+// none if every prop is exactly on a mark. Each prop has the solid of the mark at its own position,
 // but twins, such as two ears, may have taken each other's marks.
 pub fn choose(marks: [Prop], props: [Prop], selected: Size) -> Placing? {
   proved require props.size == marks.size and selected < props.size
@@ -29,7 +30,8 @@ pub fn choose(marks: [Prop], props: [Prop], selected: Size) -> Placing? {
   var free_marks = List.filled_by(marks.size, at => at), astray = List<Size>()
   spec in_order = props[selected..] + props[..selected]
 
-  // The selected prop comes last here, so it's the one to move if it shares a mark with its twin.
+  // Props that are exactly on marks take them first. This goes backward, so that of twins that
+  // share a mark, the one that help would come to last keeps it.
   for offset in reverse 0..props.size {
     invariant free_marks.size == astray.size + offset
     invariant are_left_over(marks, free_marks, props, astray, in_order[offset..])
@@ -43,12 +45,27 @@ pub fn choose(marks: [Prop], props: [Prop], selected: Size) -> Placing? {
   }
 
   proof what_is_left_over(marks, free_marks, props, astray, selected)
-  prop = try astray.last()
+  choose_among(marks, free_marks, props, astray)
+}
+
+// Chooses among the props that are `astray`, which help comes to from last to first. Each that's
+// close to one of the `unfilled` marks is in place, unless a twin has taken that mark before it.
+fn choose_among(marks: [Prop], unfilled: [Int], props: [Prop], astray: [Size]) -> Placing? {
+  var free_marks = copy unfilled, out_of_place = List<Size>(), nudge: Placing? = none
+  for at in astray {
+    match free_marks.find_where(mark => is_close_to_mark(props[at], marks[mark])) {
+      some(taken) => nudge = Placing { prop: at, mark: free_marks.remove(taken) }
+      none => out_of_place.push(at)
+    }
+  }
+
+  // Props that are all in place may still not win, so then one goes exactly onto its own mark.
+  prop = out_of_place.last() else return nudge
   fitting = free_marks.filter(mark => marks[mark].solid == props[prop].solid)
   prove any mark in free_marks { marks[mark].solid == props[prop].solid }
   prove fitting.size > 0
   nearest = fitting.min_by(mark => distance(props[prop], marks[mark]))
-  Placing { prop, mark: nearest else panic("each prop that's astray has left a mark free") }
+  Placing { prop, mark: nearest else panic("each prop that's out of place has left a mark free") }
 }
 
 // This goes by the shadow, since a ball may be turned any way, and a rod end for end.
@@ -56,6 +73,11 @@ fn is_on_mark(prop: Prop, mark: Prop) -> Bool {
   claim result == is_like(prop, mark)
 
   prop.solid == mark.solid and silhouette.cast_by([prop]) == silhouette.cast_by([mark])
+}
+
+fn is_close_to_mark(prop: Prop, mark: Prop) -> Bool {
+  prop.solid == mark.solid
+    and judge.are_near(silhouette.cast_by([prop]), silhouette.cast_by([mark]))
 }
 
 fn distance(a: Prop, b: Prop) -> Int {

@@ -38,3 +38,15 @@ test "a ball that's turned and a rod that's end for end are on their marks" {
     with_poses([(0, Pose { ..marks[0].pose, turn: 5 }), (6, Pose { ..marks[6].pose, turn: 12 })])
   expect choose(marks, props, 0) is none
 }
+
+test "when every prop is in place, the first that's a little off goes exactly onto its mark" {
+  props = with_poses([(1, marks[1].pose.after(:left)), (4, marks[4].pose.after(:raise))])
+  (selected, chosen) = each((1, 1), (4, 4), (2, 4), (5, 1))
+  expect choose(marks, props, selected) == Placing { prop: chosen, mark: chosen }
+}
+
+test "when every prop is in place, an ear goes onto the mark that it's close to" {
+  props = with_poses([(2, marks[3].pose.after(:left)), (3, marks[2].pose.after(:right))])
+  (prop, mark) = each((2, 3), (3, 2))
+  expect choose(marks, props, prop) == Placing { prop, mark }
+}
