@@ -1,3 +1,4 @@
+import codec
 import ./figures
 
 // The Cottage is made, and the Fish is on the stage with a step each way.
@@ -51,4 +52,30 @@ test "a game with the wrong number of figures or props doesn't fit" {
   }
 
   expect not game.fits(figures.all)
+}
+
+// The program wrote this after h, ←, h and u, when help still put a close block back on its mark.
+const older_game = """
+  U2hhZG93IFRoZWF0ZXIgc2F2ZWQgZ2FtZQpZJVO/gnMbv2KmAn5ZrssAhDYDfjz0YQGdAgKjBYcNMUNjSEN0Tn8AAA0vAAEA
+  LQsAAAAOEACkBB4WwUb0m9DdAAAAowWHDTFDY0hDdE5/AAANLwABAC0LAAAADhAAAAAAowWHDTFDY0hDdE5/BAAnAAABAC0L
+  AAAADhAAAAAAowWHDTFDY0hDdE5/BAAnIAABAC0LAAAADhAAAAAAowWHDTFDY0hDdE5/BAAnAAABAC0LAAAADhAAAIQ2A348
+  9GEBnQAApAWHDTFDY0hDdE5/AAANLwABAC0LAAAADhAAAgAtMAChBB4WwUb0m9DdAAAApAWHDTFDY0hDdE5/AAANLwABAC0L
+  AAAADhAAAgAtMAAAhDYDfjz0YQGdAACmBYcNMUNjSEN0Tn8AAA0vAAEALQsAAAAOEAACAC0wAAEAADEAAgAAEgChBB4WwUb0
+  m9DdAAAApgWHDTFDY0hDdE5/AAANLwABAC0LAAAADhAAAgAtMAABAAAxAAIAABIAAIQ2A3489GEBnQAApwWHDTFDY0hDdE5/
+  AAANLwABAC0LAAAADhAAAgAtMAABAAAxAAIAABIAAAAPAAChBB4WwUb0m9DdAAAApwWHDTFDY0hDdE5/AAANLwABAC0LAAAA
+  DhAAAgAtMAABAAAxAAIAABIAAAAPAAAAhDYDfjz0YQGdAACnBYcNMUNjSEN0Tn8AAA0vAAEALQsAAAAOEAACAC0wAAEAADEA
+  AgAAEgAAAA8AAKEEHhbBRvSb0N0AAACnBYcNMUNjSEN0Tn8AAA0vAAEALQsAAAAOEAACAC0wAAEAADEAAgAAEgAAAA8AAACE
+  NgN+PPRhAZ0AAKcFhw0xQ2NIQ3ROfwAADS8AAQAtCwAAAA4QAAIALTAAAQAAMQACAAASAAAADwAAoQQeFsFG9JvQ3QAAAKcF
+  hw0xQ2NIQ3ROfwAADS8AAQAtCwAAAA4QAAIALTAAAQAAMQACAAASAAAADwAAAA==
+  """
+
+test "a game that was saved under the older rule for help opens with its steps" {
+  contents = codec.from_base64(older_game.replace("\n", "")) else panic("it isn't base64")
+  var show = decode(contents)?.resume(figures.all) else panic("it didn't open")
+  expect encode(SavedGame.of(show)) == contents and show.puzzle().props[0].pose.across == -1
+  start = Puzzle.new(figures.cottage).props
+  show.redo()
+  expect show.puzzle().props == [figures.cottage.marks[0], start[1], start[2]]
+  for _ in 0..3 { show.undo() }
+  expect show.puzzle().props == start and show.puzzle().times_helped() == 2
 }
