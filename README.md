@@ -59,7 +59,8 @@ Beside the file is an empty one whose name ends in `.in-use`, which a running ga
 - **The amounts** that the judge reports as uncovered and as spill are the true counts of those points, and a percentage is rounded up. Showing them on the meters is only tested.
 - **Every figure can be made.** You always have the figure's own props, and from any arrangement there are moves that win. Which key makes which move, and which way it goes, is only tested.
 - **A move** changes no prop but the selected one. After a win, neither a move nor help changes any.
-- **Help** takes one prop that wasn't in place to a free mark of its own shape and size, and leaves the others. From any arrangement, asking wins in at most one request for each prop. It can't panic, unless its count of requests passes 2^56. A mark is free if fewer props are on it than there are marks just like it. That no figure has two such marks, and which prop and which free mark help prefers, are only tested.
+- **Help** moves one prop, and leaves the others. That prop wasn't exactly on a mark, or was one too many on it, and it goes exactly onto a mark of its own shape and size that no prop was exactly on. From any arrangement, asking wins in at most one request for each prop. It can't panic, unless its count of requests passes 2^56. Two marks that were just alike would have room for two props, and that no figure has such marks is only tested.
+- **Help spares what you've brought close.** While any prop is close to no mark, help never moves one that's close to a mark and has it to itself. Nor does it then put a prop on a mark that's the only one that some prop is close to. That no prop can be close to two marks in these six figures is only tested.
 - **Nothing hurries you.** Until the figure on the stage is made, the view changes nothing in the game unless a key is pressed. That the picture stays still too is only tested.
 - **A small window.** With fewer than 72 columns or 22 rows, no key and no passing time changes the game or its curtain call. In any window, only a key changes an arrangement or which figure is on the stage. That the size is the window's present one, that a key isn't kept for later, and that the game plays from 72 by 22 up are only tested.
 - **The other figures** keep their arrangements: no key changes a figure that isn't on the stage. Going on after a win always comes to a figure that hasn't been made, if there is one. That Enter goes on, that leaving a figure keeps its own arrangement, and that r puts its props back are only tested.
@@ -76,6 +77,7 @@ The proofs take Stet's libraries on trust, and suppose that memory doesn't run o
 - That the colors are true. In generated arrangements, each pixel has the color that's described above, and the colored areas are the ones that the judge counts. Without color, no cell hides what's uncovered, shaded or spilled in it. A round shadow is drawn round.
 - That each figure fits on the screen, and isn't won if one prop is left out while the others stay on their marks.
 - That each figure starts with every prop's shadow on the screen, and no two overlapping, at points a tenth of a step apart.
+- Which prop help takes first, which twin keeps a mark that they share, which free mark is chosen, and what help does when every prop is in place. These are compared with a plain model, in generated arrangements.
 - That the terminal's size doesn't change a verdict.
 - That a prop that's left out leaves something uncovered on the screen, and that the overhead view's words can be read, in the smallest windows and in generated ones.
 - The overhead view: each sample's outline, which prop hides which, the props' colors, the beam and the list of props.
@@ -93,7 +95,7 @@ Indexes and arithmetic that aren't proved safe are checked as the program runs.
 | figures | The six figures |
 | history | One figure's steps, and its count of helping hands |
 | puzzle, stagehand, show | One attempt at a figure, the help, and the order of play |
-| puzzle_proofs, stagehand_proofs | The proofs that moves and help lead to a win |
+| puzzle_proofs, stagehand_proofs | The proofs that moves and help lead to a win, and that help spares close props |
 | saved_game, save_file, autosave | What's kept of a game, the file that it's in, and when it's saved |
 | picture, screen_picture, stage_picture, curtain_call | Square pixels, and the three pictures |
 | keys, view, main | The keys, the layout and the terminal |

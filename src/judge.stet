@@ -125,7 +125,7 @@ spec fn is_near(shape: Silhouette, at: Int) -> Bool {
   }
 }
 
-spec fn is_all_near(shape: Silhouette, other: Silhouette) -> Bool {
+pub spec fn is_all_near(shape: Silhouette, other: Silhouette) -> Bool {
   every at in 0..sample_count {
     if shape[at] { is_near(other, at) }
   }

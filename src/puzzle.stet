@@ -146,18 +146,26 @@ pub fn Puzzle.ask_for_help(edit self) {
   claim every at in 0..@props.size { at == @selected or @props[at].pose == (old @props)[at].pose }
   claim if (old self).is_won() { identical(self, old self) }
 
-  // The prop wasn't in place before. Now it's on a mark of its own shape, which was free.
+  // The prop was astray before. Now it's on a mark of its own shape, which was unfilled.
   claim if not (old self).is_won() {
     stagehand.is_astray((old @props)[@selected], @figure.marks, old @props)
       and @figure.marks.has(@props[@selected])
-      and stagehand.is_free(@props[@selected], @figure.marks, old @props)
+      and stagehand.is_unfilled(@props[@selected], @figure.marks, old @props)
       and @times_helped() == (old self).times_helped() + 1
   }
 
   // So asking again and again leads to a win.
   claim if not (old self).is_won() {
-    stagehand.count_free(@figure.marks, @props)
-      == stagehand.count_free(@figure.marks, old @props) - 1
+    stagehand.count_unfilled(@figure.marks, @props)
+      == stagehand.count_unfilled(@figure.marks, old @props) - 1
+  }
+
+  // It doesn't spoil the player's work while there's a prop that needs it more.
+  claim if not (old self).is_won() {
+    any mark in 0..@figure.marks.size {
+      @figure.marks[mark] == @props[@selected]
+        and stagehand.spares_close_props(@figure.marks, old @props, @selected, mark)
+    }
   }
 
   claim @is_at_most_a_step_on_from(old self)

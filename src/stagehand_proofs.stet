@@ -37,11 +37,8 @@ proof fn what_is_left_over(marks: [Prop], free: [Int], props: [Prop], astray: [I
   }
 
   claim every at in astray { is_astray(props[at], marks, props) }
-  claim every at in astray {
-    any mark in free { marks[mark].solid == props[at].solid }
-  }
-
-  claim every mark in free { is_free(marks[mark], marks, props) }
+  claim have_same_solids(marks, free, props, astray)
+  claim every mark in free { is_unfilled(marks[mark], marks, props) }
 
   prove every like: Prop {
     count_like(props[first..] + props[..first], like) == count_like(props, like)
@@ -52,16 +49,14 @@ proof fn what_is_left_over(marks: [Prop], free: [Int], props: [Prop], astray: [I
     prove count_like_at(marks, free, props[at]) == 0
   }
 
-  prove every at in astray {
-    any mark in free { marks[mark].solid == props[at].solid }
+  prove every solid: Solid {
+    count_solid_at(marks, free, solid) == count_solid_at(props, astray, solid)
   } by {
-    rotating_keeps_counts(props, first, props[at])
-    same_solids(marks, props, props[at].solid)
-    prove count_solid_at(props, astray, props[at].solid) > 0
-    prove count_solid_at(marks, free, props[at].solid) > 0
+    rotating_keeps_counts(props, first, Prop { ..props[first], solid })
+    same_solids(marks, props, solid)
   }
 
-  prove every mark in free { is_free(marks[mark], marks, props) } by {
+  prove every mark in free { is_unfilled(marks[mark], marks, props) } by {
     prove count_like_at(props, astray, marks[mark]) == 0
   }
 }
@@ -115,12 +110,12 @@ proof fn shades_too(these: [Prop], those: [Prop], at: Int) {
   }
 }
 
-// Moving a prop that's astray onto a free mark leaves one mark fewer free. It's stated for a mark
-// that may not be free too, as the induction needs that.
+// Moving a prop that's astray onto an unfilled mark leaves one fewer unfilled. It's stated for a
+// mark that may be filled too, as the induction needs that.
 pub proof fn placing_fills_a_mark(marks: [Prop], props: [Prop], at: Size, mark: Prop) {
   require at < props.size and is_astray(props[at], marks, props) and not is_like(props[at], mark)
-  claim count_free(marks, props.with_item_at(at, mark))
-    == count_free(marks, props) - Int(is_free(mark, marks, props))
+  claim count_unfilled(marks, props.with_item_at(at, mark))
+    == count_unfilled(marks, props) - Int(is_unfilled(mark, marks, props))
 
   if marks.last() is some(last) {
     others = marks[..marks.size - 1]
@@ -132,4 +127,119 @@ pub proof fn placing_fills_a_mark(marks: [Prop], props: [Prop], at: Size, mark: 
 
 proof fn like_props_count_alike(props: [Prop], a: Prop, b: Prop) {
   claim if is_like(a, b) { count_like(props, a) == count_like(props, b) }
+}
+
+// Each mark that isn't `free` has a prop close to it that isn't `waiting`, and the other way round.
+spec fn are_others_paired(marks: [Prop], free: [Int], props: [Prop], waiting: [Int]) -> Bool {
+  (every mark in free { 0 <= mark < marks.size })
+    and (every at in waiting { 0 <= at < props.size })
+    and (every mark in 0..marks.size {
+      free.count_of(mark) == 1
+        or (free.count_of(mark) == 0 and any at in 0..props.size {
+          waiting.count_of(at) == 0 and is_close(props[at], marks[mark])
+        })
+    })
+    and every at in 0..props.size {
+      waiting.count_of(at) == 1
+        or (waiting.count_of(at) == 0 and any mark in 0..marks.size {
+          free.count_of(mark) == 0 and is_close(props[at], marks[mark])
+        })
+    }
+}
+
+spec fn have_same_solids(marks: [Prop], free: [Int], props: [Prop], waiting: [Int]) -> Bool {
+  every solid: Solid {
+    count_solid_at(marks, free, solid) == count_solid_at(props, waiting, solid)
+  }
+}
+
+spec fn are_none_close(marks: [Prop], free: [Int], props: [Prop], waiting: [Int]) -> Bool {
+  every at in waiting {
+    every mark in free { not is_close(props[at], marks[mark]) }
+  }
+}
+
+spec fn Placing.is_among(self, marks: [Prop], free: [Int], props: [Prop], waiting: [Int]) -> Bool {
+  waiting.has(@prop) and free.has(@mark) and marks[@mark].solid == props[@prop].solid
+}
+
+// A waiting `prop` takes a free mark. Those `before` and `after` it go on waiting.
+proof fn one_more_pair(
+  marks: [Prop],
+  free: [Int],
+  taken: Size,
+  props: [Prop],
+  before: [Int],
+  prop: Size,
+  after: [Int],
+) {
+  require are_others_paired(marks, free, props, before + [prop] + after)
+  require taken < free.size and prop < props.size and is_close(props[prop], marks[free[taken]])
+  claim are_others_paired(marks, free.without(taken), props, before + after)
+  claim if have_same_solids(marks, free, props, before + [prop] + after) {
+    have_same_solids(marks, free.without(taken), props, before + after)
+  }
+
+  (waiting, rest) = (before + [prop] + after, before + after)
+  prove every at in 0..props.size { waiting.count_of(at) == rest.count_of(at) + Int(at == prop) }
+  prove every mark in 0..marks.size {
+    free.count_of(mark) == free.without(taken).count_of(mark) + Int(mark == free[taken])
+  }
+
+  prove rest.count_of(prop) == 0 and free.without(taken).count_of(free[taken]) == 0
+  prove identical(props[prop].solid, marks[free[taken]].solid)
+  prove every solid: Solid {
+    count_solid_at(props, waiting, solid)
+      == count_solid_at(props, rest, solid) + Int(props[prop].solid == solid)
+  }
+
+  prove every solid: Solid {
+    count_solid_at(marks, free, solid)
+      == count_solid_at(marks, free.without(taken), solid) + Int(props[prop].solid == solid)
+  }
+}
+
+// Once no more pairs can be made, any waiting prop may go to any free mark, and one of them fits.
+proof fn what_is_out_of_place(marks: [Prop], free: [Int], props: [Prop], waiting: [Int]) {
+  require are_others_paired(marks, free, props, waiting)
+  require have_same_solids(marks, free, props, waiting)
+  require are_none_close(marks, free, props, waiting)
+  claim every at in waiting {
+    any mark in free { marks[mark].solid == props[at].solid }
+  }
+
+  claim every at in waiting {
+    every mark in marks { not has_to_itself(props, at, mark) }
+  }
+
+  claim every mark in free {
+    every prop in props { not is_close_only_to(prop, marks, mark) }
+  }
+
+  claim if waiting.is_empty() {
+    every prop in props {
+      any mark in marks { is_close(prop, mark) }
+    }
+  }
+
+  prove every at in waiting {
+    any mark in free { marks[mark].solid == props[at].solid }
+  } by {
+    prove count_solid_at(props, waiting, props[at].solid) > 0
+    prove count_solid_at(marks, free, props[at].solid) > 0
+  }
+
+  prove every at in waiting {
+    every mark in 0..marks.size { not has_to_itself(props, at, marks[mark]) }
+  } by {
+    prove waiting.count_of(at) > 0
+    cases free.count_of(mark) == 0
+  }
+
+  prove every mark in free {
+    every at in 0..props.size { not is_close_only_to(props[at], marks, mark) }
+  } by {
+    prove free.count_of(mark) > 0
+    cases waiting.count_of(at) == 0
+  }
 }
