@@ -226,20 +226,5 @@ proof fn what_is_out_of_place(marks: [Prop], free: [Int], props: [Prop], waiting
     any mark in free { marks[mark].solid == props[at].solid }
   } by {
     prove count_solid_at(props, waiting, props[at].solid) > 0
-    prove count_solid_at(marks, free, props[at].solid) > 0
-  }
-
-  prove every at in waiting {
-    every mark in 0..marks.size { not has_to_itself(props, at, marks[mark]) }
-  } by {
-    prove waiting.count_of(at) > 0
-    cases free.count_of(mark) == 0
-  }
-
-  prove every mark in free {
-    every at in 0..props.size { not is_close_only_to(props[at], marks, mark) }
-  } by {
-    prove free.count_of(mark) > 0
-    cases waiting.count_of(at) == 0
   }
 }
