@@ -54,23 +54,25 @@ If a save fails, you play on and see "Not saved". It's tried again at the next c
 Beside the file is an empty one whose name ends in `.in-use`, which a running game locks. It stays afterward, and hinders nothing.
 
 ## What's proved
-- **The rule for a win** is exactly the one above, applied to a grid of points. A shadow whose area is more than a tenth larger or smaller than the figure's never wins, and a perfect match always does. That the grid covers the screen evenly, with 96 by 80 points, is only tested.
-- **Only the shadow counts.** A figure is won just when the props, as they stand, meet that rule. Any two arrangements that shade the same points get the same verdict, and a point is shaded just when some prop shades it. Which points one prop shades is only tested.
-- **The amounts** that the judge reports as uncovered and as spill are the true counts of those points, and a percentage is rounded up. Showing them on the meters is only tested.
-- **Every figure can be made.** You always have the figure's own props, and from any arrangement there are moves that win. Which key makes which move, and which way it goes, is only tested.
-- **A move** changes no prop but the selected one. After a win, neither a move nor help changes any.
-- **Help** moves one prop, and leaves the others. That prop wasn't exactly on a mark, or was one too many on it, and it goes exactly onto a mark of its own shape and size that no prop was exactly on. From any arrangement, asking wins in at most one request for each prop. It can't panic, unless its count of requests passes 2^56. Two marks that were just alike would have room for two props, and that no figure has such marks is only tested.
-- **Help spares what you've brought close.** While any prop is close to no mark, help never moves one that's close to a mark and has it to itself. Nor does it then put a prop on a mark that's the only one that some prop is close to. That no prop can be close to two marks in these six figures is only tested.
-- **Nothing hurries you.** Until the figure on the stage is made, the view changes nothing in the game unless a key is pressed. That the picture stays still too is only tested.
-- **A small window.** With fewer than 72 columns or 22 rows, no key and no passing time changes the game or its curtain call. In any window, only a key changes an arrangement or which figure is on the stage. That the size is the window's present one, that a key isn't kept for later, and that the game plays from 72 by 22 up are only tested.
-- **The other figures** keep their arrangements: no key changes a figure that isn't on the stage. Going on after a win always comes to a figure that hasn't been made, if there is one. That Enter goes on, that leaving a figure keeps its own arrangement, and that r puts its props back are only tested.
-- **A step.** A move, a stride, help or a restart adds one step just when it changes a pose or the count of helping hands. That discards the steps that could be redone, and keeps the last 500 of the rest, counting itself. How far a stride goes is only tested.
-- **Taking steps back** restores the props and the selection from just before the step, and doing it again those from just after. Going back any number of steps and then forward again returns the same arrangement and helping hands. That u and y are the keys for those, and that the curtain call starts afresh, are only tested.
-- **Helping hands.** Each request adds one, and taking a step back never lowers the count. It falls only when every prop goes back to where it started. The exact count after a restart is taken back or done again is only tested.
-- **A kept game** reads back from its bytes as it was, and resuming it gives the same figure on the stage, and every figure just as it was left. When it's saved, and that the program resumes what it read, are only tested.
-- **A file that can't be opened isn't overwritten.** A save writes only by Stet's all-or-nothing `io.save`, and only after it has checked the lock and loaded what's there. That those checks refuse a file that's in use, damaged or not a saved game is only tested.
+The proofs are about the game's rules. Three things that those rules rely on are only tested: the shape of each prop's shadow, which key does what, and that the terminal shows the game truly.
 
-The proofs take Stet's libraries on trust, and suppose that memory doesn't run out.
+- **The rule for a win** is exactly the one above, measured at a grid of points. A shadow whose area is more than a tenth larger or smaller than the figure's never wins, and a perfect match always does. That the grid covers the screen evenly, with 96 by 80 points, is only tested.
+- **Only the shadow counts.** A figure is won just when its props' combined shadow meets that rule. Two arrangements that shade the same points both win, or neither does.
+- **What's uncovered and what spills** are true counts of those points, and their percentages are rounded up.
+- **Every figure can be made.** You always have the figure's own props, and from any arrangement there are moves that win.
+- **A move** changes no prop but the selected one. After a win, neither a move nor help changes any. Which way a move goes, and how far a stride goes, are only tested.
+- **Help** moves one prop, and leaves the others. It takes a prop that isn't exactly on a mark, or one of two twins that are exactly on the same mark. It puts that prop exactly on a mark of its own shape and size, and never one that another prop is exactly on. From any arrangement, asking wins in at most one request for each prop. All this supposes that no figure has two marks just alike, which is only tested.
+- **Help spares what you've brought close,** as long as some prop isn't close to any mark. It then never moves a close prop that has its mark to itself, nor puts a twin on that mark. The part about twins supposes that no prop can be close to two marks, which is only tested.
+- **Nothing hurries you.** Until the figure on the stage is made, nothing in the game changes unless you press a key. Even after a win, only a key moves a prop or brings on another figure.
+- **A small window.** With fewer than 72 columns or 22 rows, no key and no passing time changes the game or its curtain call. That the game notices a resize, that it doesn't keep those keys for later, and that it plays from 72 by 22 up are only tested.
+- **The other figures** keep their arrangements: no key changes a figure that isn't on the stage. Going on after a win always comes to a figure that hasn't been made, if there is one. That the figure that you leave keeps its arrangement is only tested.
+- **A step.** A move, a stride, help or a restart adds one step if it changes a pose or the count of helping hands, and otherwise adds none. A new step discards those that could be redone, and the figure keeps its last 500. That a restart puts the props back is only tested.
+- **Taking a step back** restores the props and the selection from just before it, and doing it again restores those from just after. Going back any number of steps and then forward again returns the same arrangement and helping hands.
+- **Helping hands.** Each request before a win adds one, and taking a step back never lowers the count. It falls only when every prop goes back to where it started. The exact count after you undo or redo a restart is only tested.
+- **A kept game** comes back whole from the bytes that were made for its file: the same figure is on the stage, and every figure is just as you left it. When the game is saved, and that the next one starts from that file, are only tested.
+- **A file that can't be opened isn't overwritten.** What's proved is that each save checks the lock and the file first, and then writes the game all at once or not at all. That those checks refuse a file that's in use, damaged or not a saved game is only tested, and so is that taking the lock leaves the file alone. They don't protect another saved game that you put there while you play: the next save replaces it.
+
+The proofs take Stet's libraries on trust, and suppose that memory doesn't run out. They don't rule out a freeze or a crash, except that help can't freeze, and can't crash short of 2^56 requests.
 
 ## What's only tested
 - That shadows are right. Those of seven sample solids and of every prop in the show are compared with a separate projection of their outlines, in generated poses. The samples' shadows swell toward the lamp.
