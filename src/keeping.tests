@@ -100,6 +100,36 @@ test "--no-save plays a new game, and writes nothing" with scenarios {
   })
 }
 
+// Presses Ctrl-Z straight after these keys, and once the shell has the terminal, does as fg does.
+fn suspend_and_resume(game: HostProcess, typed_first: Str) {
+  before = game.terminal_output().size
+  game.type_text("{typed_first}\x1a")
+  wait(1s)
+  expect game.terminal_output()[before..].contains("\x1b[?1049l")
+  game.signal(:cont)
+}
+
+test "Ctrl-Z suspends a game that isn't kept, and it carries on afterward" with scenarios {
+  on_machine(() => {
+    before = all_files()
+    game = begin("--no-save")
+    suspend_and_resume(game, "\x1b[D")
+    suspend_and_resume(game, "z")
+    expect press(game, "").contains("turn 15°")
+    expect press(game, "u").contains("turn 0°")
+    quit(game)
+
+    for (typed, shown) in [("\t", "1/6"), ("hhh", "The Cottage, with 3 helping hands")] {
+      other = begin("--no-save")
+      suspend_and_resume(other, typed)
+      expect press(other, "").contains(shown)
+      quit(other)
+    }
+
+    expect all_files() == before
+  })
+}
+
 type Leaving = q | ctrl_c | sigterm | hangup | closed_input | kill | power_cut | q_at_notice
 
 fn leave(game: HostProcess, how: Leaving) {
