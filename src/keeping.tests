@@ -290,6 +290,39 @@ test "a save that failed is tried again at the end, and q says if that fails too
   })
 }
 
+type Keeping = kept | not_kept | folder_gone | file_replaced | disk_full | disk_failing
+
+fn game_that_is(keeping: Keeping) -> HostProcess {
+  write_file("d/other", "")
+  game = begin(if keeping is :not_kept { "--no-save" } else { "--save d/a" })
+  match keeping {
+    :kept | :not_kept => {}
+    :folder_gone => rename("d", "away")
+    :file_replaced => write_file("d/a", "hello")
+    :disk_full => scenarios.set_disk_fault(:full)
+    :disk_failing => scenarios.set_disk_fault(:error)
+  }
+
+  game
+}
+
+test "however a game is kept, Ctrl-Z suspends it after any key, and loses nothing" with scenarios {
+  keeping = each(Keeping.all)
+  on_machine(() => {
+    game = game_that_is(keeping)
+    never_suspended = begin("--no-save")
+    for typed in ["", "\t", "\x1b[D", "z", "u", "y", "r", "n", "p", "h", "hh", "\r"] {
+      suspend_and_resume(game, typed)
+      never_suspended.type_text(typed)
+      wait(10s)  // Any curtain call is over by now.
+      expect press(game, "").replace(" Not saved", "") == press(never_suspended, "")
+    }
+
+    expect press(game, "").contains("Not saved") == not (keeping is :kept | :not_kept)
+    for running in [game, never_suspended] { leave(running, :ctrl_c) }
+  })
+}
+
 test "whatever fails as it saves, the next game starts, and is one that was played" with scenarios {
   set_time_limit(120s)
   on_machine(() => {
