@@ -18,6 +18,7 @@
 12. Quitting and coming back makes no difference: every key, u and y included, then does just what it would have done had I stayed.
 13. My saved game is never left half written, and a file that the game couldn't open is never overwritten.
 14. While any prop is close to no mark, help never moves one that I've brought close and that has its mark to itself, nor puts a twin on that mark.
+15. Ctrl-Z gives me my shell back, and `fg` my game, whether it's kept, not kept or failing to save, except at the small window's notice.
 
 ## Other rules
 - A character cell is taken to be twice as tall as it's wide.

@@ -27,7 +27,8 @@ Options is cli.Cli { save as "--save FILE" }
 // How long the program has to finish after a signal such as SIGTERM.
 const time_to_stop = 5s
 
-// Nothing can be saved while the program is suspended, so this has Ctrl-Z wait for the save.
+// Nothing can be saved while the program is suspended, so this has Ctrl-Z wait for the save. It's
+// only for a game that `autosave.run` is saving, or that wait would never end.
 type SavingScreen {}
 
 SavingScreen is ScreenIo {
@@ -42,24 +43,20 @@ SavingScreen is ScreenIo {
 fn play(take show: Show, screen: terminal.Screen) -> ui.Ending {
   medium = Medium.of(terminal.palette(:output))
   options = ui.Options { redraw_on: autosave.problem_changed }
-  with ScreenIo = screen.io() {
-    with ScreenIo = SavingScreen {} {
-      ui.run(edit show, options, (edit draft, edit provider) => with ui.View = edit provider {
-        view.draw(edit draft, medium, screen.size(), is_unsaved: Autosave.problem() is not none)
-        Autosave.note(SavedGame.of(draft))
-      })
-    }
-  }
+  ui.run(edit show, options, (edit draft, edit provider) => with ui.View = edit provider {
+    view.draw(edit draft, medium, screen.size(), is_unsaved: Autosave.problem() is not none)
+    Autosave.note(SavedGame.of(draft))
+  })
 }
 
 // Takes over the terminal, runs the view until it ends, and then puts the terminal back. The last
 // save comes before that, so that a second Ctrl-C can't cut it short.
 fn run_on_screen(show: Show, edit kept_in: SaveFile?) -> ui.Ending {
-  (ending, received) = terminal.full_screen(time_to_stop, screen => {
+  (ending, received) = terminal.full_screen(time_to_stop, screen => with ScreenIo = screen.io() {
     edit file = kept_in else return play(show, screen)
     tasks.cancel_when_with(
       edit file,
-      () => play(show, screen),
+      () => with ScreenIo = SavingScreen {} { play(show, screen) },
       (edit lent) => autosave.run(edit lent),
     )
   })
