@@ -1,48 +1,9 @@
 // These tests run the real main again and again, or several at once, on a simulated machine.
-import io
-import extra/tui { Frame }
 import server/scenarios {
-  HostProcess, main_host, read_file_bytes, run_command, start_command, wait, write_file,
+  HostProcess, read_file_bytes, run_command, start_command, wait, write_file,
 }
+import ./machine { all_files, begin, expect_refusal, on_machine, press, quit, rename, screen_of }
 import ./main as program
-
-fn on_machine(scene: fn()) {
-  scenarios.run(program.main, autostart: false, settings: ["HOME=."], scene)
-}
-
-fn screen_of(game: HostProcess) -> Frame {
-  var pane = tui.Pane.new(80, 24, 0)
-  _ = pane.push(game.terminal_output().bytes)
-  pane.frame(0)
-}
-
-// Returns the words that are on the screen a second later.
-fn press(game: HostProcess, typed: Str) -> Text {
-  game.type_text(typed)
-  wait(1s)
-  screen_of(game).text().words().list().join(" ")
-}
-
-fn begin(arguments: Str = "") -> HostProcess {
-  game = start_command(arguments, has_terminal: true)
-  wait(10ms)
-  expect game.terminal_output().contains("/6")
-  game
-}
-
-fn quit(game: HostProcess, typed_first: Str = "") {
-  game.type_text("{typed_first}q")
-  expect game.wait_for_exit(1s) == 0
-}
-
-// It says one line, and writes nothing else to the terminal.
-fn expect_refusal(file: Str, reason: Str) {
-  game = start_command("--save {file}", has_terminal: true)
-  expect game.wait_for_exit(1s) == 1
-  expect game.terminal_output().lines() == ["shadow-theater: {file} {reason}"]
-}
-
-fn all_files() -> Map<Text, List<u8>> { main_host().edit_disk(disk => copy disk.files) }
 
 test "quitting after every key makes no difference" with scenarios {
   on_machine(() => {
@@ -235,10 +196,6 @@ test "a slow disk holds up no key, and loses none that comes during a save" with
     expect press(next, "").contains("turn 75°")
     quit(next)
   })
-}
-
-fn rename(from: Path, to: Path) {
-  main_host().run_function(() => io.rename(from, to) catch e { panic("{e}") })
 }
 
 // Returns a game whose first step is saved in d/a, and whose second isn't, since d has gone away.

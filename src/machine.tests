@@ -1,0 +1,47 @@
+// Helpers for the tests that play the real main on a simulated machine.
+import io
+import extra/tui { Frame }
+import server/scenarios { HostProcess, main_host, start_command, wait }
+import ./main as program
+
+pub fn on_machine(scene: fn()) {
+  scenarios.run(program.main, autostart: false, settings: ["HOME=."], scene)
+}
+
+pub fn screen_of(game: HostProcess) -> Frame {
+  var pane = tui.Pane.new(80, 24, 0)
+  _ = pane.push(game.terminal_output().bytes)
+  pane.frame(0)
+}
+
+// Returns the words that are on the screen a second later.
+pub fn press(game: HostProcess, typed: Str) -> Text {
+  game.type_text(typed)
+  wait(1s)
+  screen_of(game).text().words().list().join(" ")
+}
+
+pub fn begin(arguments: Str = "") -> HostProcess {
+  game = start_command(arguments, has_terminal: true)
+  wait(10ms)
+  expect game.terminal_output().contains("/6")
+  game
+}
+
+pub fn quit(game: HostProcess, typed_first: Str = "") {
+  game.type_text("{typed_first}q")
+  expect game.wait_for_exit(1s) == 0
+}
+
+// It says one line, and writes nothing else to the terminal.
+pub fn expect_refusal(file: Str, reason: Str) {
+  game = start_command("--save {file}", has_terminal: true)
+  expect game.wait_for_exit(1s) == 1
+  expect game.terminal_output().lines() == ["shadow-theater: {file} {reason}"]
+}
+
+pub fn all_files() -> Map<Text, List<u8>> { main_host().edit_disk(disk => copy disk.files) }
+
+pub fn rename(from: Path, to: Path) {
+  main_host().run_function(() => io.rename(from, to) catch e { panic("{e}") })
+}
