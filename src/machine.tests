@@ -1,4 +1,5 @@
 // Helpers for the tests that play the real main on a simulated machine.
+import file_details
 import io
 import extra/tui { Frame }
 import server/scenarios { HostProcess, main_host, start_command, wait }
@@ -33,6 +34,27 @@ pub fn quit(game: HostProcess, typed_first: Str = "") {
   expect game.wait_for_exit(1s) == 0
 }
 
+// Presses q, and returns the exit code and the lines that follow once the terminal is back.
+pub fn quit_and_read(game: HostProcess) -> (Int?, List<Text>) {
+  game.type_text("q")
+  code = game.wait_for_exit(1s)
+  output = game.terminal_output()
+  last_words = output.cut_text("\x1b[?1049l").1 else panic("it kept the screen")
+  (code, last_words.lines().map(line => "{line}"))
+}
+
+pub fn quit_silently(game: HostProcess) { expect quit_and_read(game) == (0, []) }
+
+pub fn quit_unsaved(game: HostProcess, reason: Str) {
+  expect quit_and_read(game) == (1, ["shadow-theater: the game wasn't saved: {reason}"])
+}
+
+pub fn expect_next_game(file: Str, shown: Str) {
+  game = begin("--save {file}")
+  expect press(game, "").contains(shown)
+  quit_silently(game)
+}
+
 // It says one line, and writes nothing else to the terminal.
 pub fn expect_refusal(file: Str, reason: Str) {
   game = start_command("--save {file}", has_terminal: true)
@@ -44,4 +66,12 @@ pub fn all_files() -> Map<Text, List<u8>> { main_host().edit_disk(disk => copy d
 
 pub fn rename(from: Path, to: Path) {
   main_host().run_function(() => io.rename(from, to) catch e { panic("{e}") })
+}
+
+pub fn make_folder(path: Path) {
+  main_host().run_function(() => io.make_folders(path) catch e { panic("{e}") })
+}
+
+pub fn chmod(path: Path, mode: Int) {
+  main_host().run_function(() => file_details.chmod(path, mode) catch e { panic("{e}") })
 }
