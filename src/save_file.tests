@@ -103,3 +103,64 @@ test "a link into a missing folder, as on a disk that isn't plugged in, is refus
   io.remove("d")
   expect game_in("link") fails :unreadable(_)
 }
+
+type Player = Int where 0 <= it <= 1
+type Game = Int where 0 <= it <= 2
+type Event = start(Player) | save(Player, Game) | put_there(Game) | remove_file | remove_lock
+
+test "a save replaces nothing but the game that its player last read or wrote" (events: [Event]) {
+  run_as_written()
+  var players = [SaveFile.new("a"), SaveFile.new("a")]
+  var last_seen: [Game?; 2] = [none, none], in_file: Game? = none, lock_holder: Player? = none
+  for event in events {
+    match event {
+      :start(player) => {
+        players[player] = SaveFile.new("a")
+        last_seen[player] = none
+        if lock_holder == 1 - player {
+          expect players[player].open() fails :in_use
+        } else {
+          expect players[player].open() == in_file.map(game => game_at(game))
+          (last_seen[player], lock_holder) = (in_file, player)
+        }
+      }
+      :save(player, game) => if lock_holder == 1 - player {
+        expect players[player].save(game_at(game)) fails :in_use
+      } else if in_file is not none and in_file != last_seen[player] {
+        expect players[player].save(game_at(game)) fails problem
+          and "{problem}" == "was changed by something else"
+        lock_holder = player
+      } else {
+        players[player].save(game_at(game))
+        (in_file, last_seen[player], lock_holder) = (game, game, player)
+      }
+      :put_there(game) => {
+        io.save("a", saved_game.encode(game_at(game)))
+        in_file = game
+      }
+      :remove_file => {
+        io.remove("a")
+        in_file = none
+      }
+      :remove_lock => {
+        io.remove("a.in-use")
+        lock_holder = none
+      }
+    }
+
+    expect load("a") == in_file.map(game => game_at(game))
+  }
+}
+
+test "wherever saves fail, a later one doesn't take what they left for another's game" {
+  var file = SaveFile.new("a")
+  file.save(game_at(0))
+  for game in [1, 2] {
+    Fs.failing_changes = [each(0..8)]
+    file.save(game_at(game)) catch _ {}
+  }
+
+  Fs.failing_changes = []
+  file.save(game_at(3))
+  expect load("a") == game_at(3)
+}
