@@ -19,6 +19,7 @@
 13. My saved game is never left half written, and a file that the game couldn't open is never overwritten.
 14. While any prop is close to no mark, help never moves one that I've brought close and that has its mark to itself, nor puts a twin on that mark.
 15. Ctrl-Z gives me my shell back, and `fg` my game, whether it's kept, not kept or failing to save, except at the small window's notice.
+16. A save never replaces a different saved game that was put in my file before that save began.
 
 ## Other rules
 - A character cell is taken to be twice as tall as it's wide.
@@ -49,7 +50,7 @@
 - A kill or a power cut leaves a whole game that I really had, and never stops the next one from starting.
 - A file that's unreadable, damaged, not a saved game or in use, or whose folder is missing, gets one line that names it and says which, and exit 1, before the screen is taken over. Games on different files don't hinder each other. A symbolic link counts as the file that it leads to.
 - A folder that can't be written doesn't stop the game from starting. Its saves just fail.
-- A save also fails if the file has meanwhile become one that the game would refuse to open, and leaves it alone.
+- A save also fails if the file has meanwhile become one that the game would refuse to open, or holds a saved game other than the one that this game last read or wrote, and leaves it alone. Only the contents count, and a file that has gone is written again. A save that a failing disk cut short may have reached the file, so its game counts as written too.
 - After a save fails, "Not saved" shows beside the meters or the curtain call's credit, or below the notice if there's room, until one succeeds. The next try is at the next change, or at the end. If that last one fails, a line says so once the terminal is back, and q exits with 1.
 - Giving both --save and --no-save, or neither when HOME is unset or empty, exits with 2.
 - Ctrl-C exits with 130, and having no terminal exits with 1.

@@ -51,6 +51,8 @@ Giving both, or neither when there's no HOME, exits with 2. If the file is unrea
 
 If a save fails, you play on and see "Not saved". It's tried again at the next change and at the end. If that last try fails, you're told so, and q exits with 1.
 
+A save also fails if something else has put a different saved game in the file, such as a backup, and leaves that alone. Move it away, and your next change is saved.
+
 Beside the file is an empty one whose name ends in `.in-use`, which a running game locks. It stays afterward, and hinders nothing.
 
 ## What's proved
@@ -70,7 +72,8 @@ The proofs are about the game's rules. Three things that those rules rely on are
 - **Taking a step back** restores the props and the selection from just before it, and doing it again restores those from just after. Going back any number of steps and then forward again returns the same arrangement and helping hands.
 - **Helping hands.** Each request before a win adds one, and taking a step back never lowers the count. It falls only when every prop goes back to where it started. The exact count after you undo or redo a restart is only tested.
 - **A kept game** comes back whole from the bytes that were made for its file: the same figure is on the stage, and every figure is just as you left it. When the game is saved, and that the next one starts from that file, are only tested.
-- **A file that can't be opened isn't overwritten.** What's proved is that each save checks the lock and the file first, and then writes the game all at once or not at all. That those checks refuse a file that's in use, damaged or not a saved game is only tested, and so is that taking the lock leaves the file alone. They don't protect another saved game that you put there while you play: the next save replaces it.
+- **A file that can't be opened isn't overwritten.** What's proved is that each save checks the lock and the file first, and then writes the game all at once or not at all. That those checks refuse a file that's in use, damaged or not a saved game is only tested, and so is that taking the lock leaves the file alone.
+- **Another saved game isn't overwritten.** Each save reads the file first, and writes only if it finds no file, the game that this one last read or wrote, or one that it has since failed to save. A game that's put there during the save isn't protected. That a failed save counts only if it may have reached the file, and that a save goes ahead when it should, are only tested.
 
 The proofs take Stet's libraries on trust, and suppose that memory doesn't run out. They don't rule out a freeze or a crash, except that help can't freeze, and can't crash short of 2^56 requests.
 

@@ -12,6 +12,7 @@ pub type Problem =
   | damaged
   | no_folder
   | in_use
+  | changed
   | unwritable(FsError)
 
 // This follows the file's name.
@@ -23,18 +24,25 @@ pub Problem is Shown {
       :damaged => "is damaged"
       :no_folder => "is in a folder that's missing"
       :in_use => "is in use by another game"
+      :changed => "was changed by something else"
       :unwritable(reason) => "can't be written: {reason}"
     }
   }
 }
 
-pub type SaveFile { pub readonly path: Path, lock: io.File? = none }
+pub type SaveFile {
+  pub readonly path: Path,
+  lock: io.File? = none,
+  last_seen: SavedGame? = none,      // What this game last read from the file, or wrote to it.
+  maybe_written: SavedGame? = none,  // What a later save had, if that failed too late to be sure.
+}
 
 pub fn SaveFile.new(path: Path) -> SaveFile { SaveFile { path } }
 
 // Keeps other games out, and returns the saved game, or none if there's no file yet.
 pub fn SaveFile.open(edit self) -> SavedGame? {
   claim never uses files except [files.read, SaveFile.hold_lock]
+  claim if succeeds { @last_seen == result }
 
   // A file that's refused gets no lock file beside it.
   _ = load(@path)
@@ -43,20 +51,45 @@ pub fn SaveFile.open(edit self) -> SavedGame? {
   @hold_lock() catch :unwritable(_) {}
 
   // Another game may have saved just before it gave up the lock.
-  load(@path)
+  @last_seen = load(@path)
+  @last_seen
 }
 
 pub fn SaveFile.save(edit self, game: SavedGame) {
-  // It only writes over a saved game, and never one that another game is using.
-  claim before io.save(path, _, _) { SaveFile.hold_lock returned _ and load(path) returned _ }
+  // It only writes over its own game, and never one that another game is using.
+  claim before io.save(path, _, _) {
+    SaveFile.hold_lock returned _
+      and last load(path) returned found
+      and (found is none or (old self).owns(found))
+  }
+
+  // Nothing becomes its own but the game that it's saving, and then no earlier one is.
+  claim every other: SavedGame { not @owns(other) or (old self).owns(other) or other == game }
+  claim if succeeds {
+    every other: SavedGame { @owns(other) == (other == game) }
+  }
+
   claim if succeeds { io.save returned _ }
   claim never uses files except [files.read, SaveFile.hold_lock, io.save]
 
   @hold_lock()
 
-  // Some other file may have been put there since the game began.
-  _ = load(@path)
-  io.save(@path, saved_game.encode(game)) catch e { fail problem_in_writing(e) }
+  // A backup may have been copied here, or another game may have run while the lock wasn't held.
+  if load(@path) is some(found) {
+    if found != @last_seen and found != @maybe_written { fail Problem.changed }
+    (@last_seen, @maybe_written) = (found, none)
+  }
+
+  io.save(@path, saved_game.encode(game)) catch e {
+    if e.reason is :other { @maybe_written = game }  // It may have replaced the file first.
+    fail problem_in_writing(e)
+  }
+
+  (@last_seen, @maybe_written) = (game, none)
+}
+
+spec fn SaveFile.owns(self, game: SavedGame?) -> Bool {
+  game == @last_seen or game == @maybe_written
 }
 
 fn load(path: Path) -> SavedGame? {

@@ -88,10 +88,11 @@ test "a game opens where no lock can be made, and saves once one can" {
 }
 
 test "a power cut during a save leaves the old game or the new one" {
-  keep("a", game_at(1))
+  var file = SaveFile.new("a"), is_saved = true
+  file.save(game_at(1))
   Disk.power_loss_after = each(0..10)
-  var is_saved = true
-  keep("a", game_at(2)) catch _ { is_saved = false }
+  file.save(game_at(2)) catch _ { is_saved = false }
+  _ = take file
   Disk.restart(each(0..10))
   found = game_in("a")
   expect found == game_at(2) or (found == game_at(1) and not is_saved)
@@ -163,4 +164,14 @@ test "wherever saves fail, a later one doesn't take what they left for another's
   Fs.failing_changes = []
   file.save(game_at(3))
   expect load("a") == game_at(3)
+}
+
+test "a save that didn't reach the file doesn't make that game its own" {
+  var file = SaveFile.new("a")
+  file.save(game_at(0))
+  room = replace(edit Fs.free_bytes, 0)
+  expect file.save(game_at(1)) fails :unwritable(:full)
+  Fs.free_bytes = room
+  io.save("a", saved_game.encode(game_at(1)))
+  expect file.save(game_at(2)) fails :changed
 }
