@@ -2,8 +2,8 @@
 // backup, a file's mode or a missing folder.
 import server/scenarios { read_file_bytes, remove_file, write_file }
 import ./machine {
-  begin, chmod, expect_next_game, make_folder, on_machine, press, quit, quit_silently, quit_unsaved,
-  rename,
+  begin, chmod, expect_next_game, expect_refusal, make_folder, on_machine, press, quit,
+  quit_silently, quit_unsaved, rename,
 }
 
 fn contents_of(file: Str) -> List<u8> { read_file_bytes(file) else panic("there's no {file}") }
@@ -51,5 +51,30 @@ test "an exact copy is saved over, but not a game that got past a deleted lock" 
     expect press(first, "x").contains("Not saved")
     quit_unsaved(first, "b was changed by something else")
     expect_next_game("b", "turn 45°")
+  })
+}
+
+test "a read-only lock file stops no save, and still keeps a second game out" with scenarios {
+  on_machine(() => {
+    quit(begin("--save g"), "z")
+    chmod("g.in-use", 0o444)
+    game = begin("--save g")
+    expect_refusal("g", "is in use by another game")
+    game.type_text("hhh")
+    quit_silently(game)
+    expect_next_game("g", "★☆☆☆☆☆")
+  })
+}
+
+test "a folder in place of the lock file is named as the fault" with scenarios {
+  on_machine(() => {
+    quit(begin("--save g"), "z")
+    remove_file("g.in-use")
+    make_folder("g.in-use")
+    before = contents_of("g")
+    game = begin("--save g")
+    expect press(game, "z").contains("Not saved")
+    quit_unsaved(game, "g.in-use can't be written: it's a folder")
+    expect contents_of("g") == before
   })
 }
