@@ -1,6 +1,8 @@
 // These tests play the real main while something gets in the way of its saves: another game, a
 // backup, a file's mode or a missing folder.
-import server/scenarios { read_file_bytes, remove_file, write_file }
+import file_details
+import io
+import server/scenarios { main_host, read_file_bytes, remove_file, write_file }
 import ./machine {
   begin, chmod, expect_next_game, expect_refusal, make_folder, on_machine, press, quit,
   quit_silently, quit_unsaved, rename,
@@ -76,5 +78,68 @@ test "a folder in place of the lock file is named as the fault" with scenarios {
     expect press(game, "z").contains("Not saved")
     quit_unsaved(game, "g.in-use can't be written: it's a folder")
     expect contents_of("g") == before
+  })
+}
+
+type Leftover = nothing | file(mode: Int) | folder | link | pipe
+
+fn put(leftover: Leftover, path: Path) {
+  io.remove(path)
+  match leftover {
+    :nothing => {}
+    :file(mode) => {
+      io.save(path, "")
+      file_details.chmod(path, mode)
+    }
+    :folder => io.make_folders(path)
+    :link => file_details.make_symlink("g", path)
+    :pipe => file_details.make_pipe(path, 0o644)
+  }
+}
+
+test "whatever has the lock file's name, a game is saved or names what's at fault" with scenarios {
+  cases: List<(Leftover, Text?)> = [
+    (:nothing, none),
+    (:file(0o644), none),
+    (:file(0o444), none),
+    (:file(0), "access is denied"),
+    (:folder, "it's a folder"),
+    (:link, "it's a symbolic link, which isn't followed"),
+    (:pipe, "it's a pipe, a socket or a device that can't be used here"),
+  ]
+  (leftover, fault) = cases[each(0..cases.size)]
+  (file, is_folder_writable) = (each("d/g", "link"), each(true, false))
+  on_machine(() => {
+    make_folder("d")
+    quit(begin("--save d/g"), "z")
+    main_host()
+      .run_function(
+        () => {
+          file_details.make_symlink("d/g", "link")
+          put(leftover, "d/g.in-use")
+        } catch e {
+          panic("{e}")
+        }
+      )
+    if not is_folder_writable { chmod("d", 0o555) }
+
+    game = begin("--save {file}")
+    if fault is none and (is_folder_writable or leftover is :file(_)) {
+      expect_refusal("d/g", "is in use by another game")
+    }
+
+    expect press(game, "z").contains("Not saved") == (fault is not none or not is_folder_writable)
+    if not is_folder_writable {
+      quit_unsaved(game, "{file} can't be written: access is denied")
+    } else if fault is some(reason) {
+      quit_unsaved(game, "d/g.in-use can't be written: {reason}")
+    } else {
+      quit_silently(game)
+    }
+
+    expect_next_game(
+      file,
+      if is_folder_writable and fault is none { "turn 30°" } else { "turn 15°" },
+    )
   })
 }
