@@ -48,8 +48,8 @@
 - Kept are which figure is on the stage, and each figure's arrangement, selection, helping hands and steps, both ways. Stars come from the shadows alone. If the figure on the stage is made, its curtain call replays.
 - Each change is saved within a second, without slowing the keys, and also before Ctrl-Z suspends the game and when it ends by q, Ctrl-C, SIGTERM or closing the terminal, even at the notice. Nothing is saved while nothing changes, so a new game has no file until its first change.
 - A kill or a power cut leaves a whole game that I really had, and never stops the next one from starting.
-- A file that's unreadable, damaged, not a saved game or in use, or whose folder is missing, gets one line that names it and says which, and exit 1, before the screen is taken over. Games on different files don't hinder each other. A symbolic link counts as the file that it leads to.
-- A folder that can't be written doesn't stop the game from starting. Its saves just fail.
+- A file that's unreadable, damaged, not a saved game or in use, or whose folder is missing, gets one line that names it and says which, and exit 1, before the screen is taken over. Games on different files don't hinder each other. A symbolic link counts as the file that it leads to, and the `.in-use` file is beside that one.
+- A folder that can't be written doesn't stop the game from starting. Its saves just fail, and the line names the saved file, whatever has the `.in-use` name.
 - A save also fails if the file has meanwhile become one that the game would refuse to open, or holds a saved game other than the one that this game last read or wrote, and leaves it alone. Only the contents count, and a file that has gone is written again. A save that a failing disk cut short may have reached the file, so its game counts as written too.
 - After a save fails, "Not saved" shows beside the meters or the curtain call's credit, or below the notice if there's room, until one succeeds. The next try is at the next change, or at the end. If that last one fails, a line says so once the terminal is back, and q exits with 1.
 - Giving both --save and --no-save, or neither when HOME is unset or empty, exits with 2.

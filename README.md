@@ -53,7 +53,7 @@ If a save fails, you play on and see "Not saved". It's tried again at the next c
 
 A save also fails if something else has put a different saved game in the file, such as a backup, and leaves that alone. Move it away, and your next change is saved.
 
-Beside the file is an empty one whose name ends in `.in-use`, which a running game locks. It stays afterward, and hinders nothing.
+Beside the file is an empty one whose name ends in `.in-use`, which a running game locks. It stays afterward, and hinders nothing, even if it's read-only. But if what has that name can't be locked, as with a folder, a link or an unreadable file, the game plays and its saves fail. The line at the end then names the `.in-use` file. Remove it, and the game can be saved again.
 
 ## What's proved
 The proofs are about the game's rules. Three things that those rules rely on are only tested: the shape of each prop's shadow, which key does what, and that the terminal shows the game truly.

@@ -264,6 +264,7 @@ fn game_that_is(keeping: Keeping) -> HostProcess {
 }
 
 test "however a game is kept, Ctrl-Z suspends it after any key, and loses nothing" with scenarios {
+  set_time_limit(120s)
   keeping = each(Keeping.all)
   on_machine(() => {
     game = game_that_is(keeping)

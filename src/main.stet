@@ -85,7 +85,7 @@ pub fn main() -> u8 {
   var state = Show.new(figures.all)
   if edit kept_in is some(file) {
     saved = file.open() catch problem {
-      return io.report(1, "shadow-theater: {file.path} {problem}")
+      return io.report(1, "shadow-theater: {file.name_at_fault(problem)} {problem}")
     }
 
     if saved is some(game) { state = game.resume(figures.all) }
@@ -98,7 +98,8 @@ pub fn main() -> u8 {
 
     var code: u8 = 0
     if kept_in is some(file) and Autosave.problem() is some(problem) {
-      code = io.report(1, "shadow-theater: the game wasn't saved: {file.path} {problem}")
+      name = file.name_at_fault(problem)
+      code = io.report(1, "shadow-theater: the game wasn't saved: {name} {problem}")
     }
 
     match ending {

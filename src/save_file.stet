@@ -3,6 +3,7 @@ import crc
 import file_details
 import io
 import system { FsError }
+import unix { FileControl }
 import ./figures
 import ./saved_game { SavedGame, heading }
 
@@ -14,8 +15,9 @@ pub type Problem =
   | in_use
   | changed
   | unwritable(FsError)
+  | bad_lock(lock_path: Text, FsError)
 
-// This follows the file's name.
+// This follows the name of the file that's at fault.
 pub Problem is Shown {
   fn text(self) -> LogLine {
     match self {
@@ -25,19 +27,23 @@ pub Problem is Shown {
       :no_folder => "is in a folder that's missing"
       :in_use => "is in use by another game"
       :changed => "was changed by something else"
-      :unwritable(reason) => "can't be written: {reason}"
+      :unwritable(reason) | :bad_lock(_, reason) => "can't be written: {reason}"
     }
   }
 }
 
 pub type SaveFile {
-  pub readonly path: Path,
+  path: Path,
   lock: io.File? = none,
   last_seen: SavedGame? = none,      // What this game last read from the file, or wrote to it.
   maybe_written: SavedGame? = none,  // What a later save had, if that failed too late to be sure.
 }
 
 pub fn SaveFile.new(path: Path) -> SaveFile { SaveFile { path } }
+
+pub fn SaveFile.name_at_fault(self, problem: Problem) -> Text {
+  if problem is :bad_lock(lock_path, _) { lock_path } else { @path.display() }
+}
 
 // Keeps other games out, and returns the saved game, or none if there's no file yet.
 pub fn SaveFile.open(edit self) -> SavedGame? {
@@ -47,8 +53,8 @@ pub fn SaveFile.open(edit self) -> SavedGame? {
   // A file that's refused gets no lock file beside it.
   _ = load(@path)
 
-  // On a full or read-only disk the game can still be played, and each save tries the lock again.
-  @hold_lock() catch :unwritable(_) {}
+  // Where no lock can be made, the game can still be played, and each save tries the lock again.
+  @hold_lock() catch :unwritable(_) | :bad_lock(_, _) {}
 
   // Another game may have saved just before it gave up the lock.
   @last_seen = load(@path)
@@ -112,15 +118,34 @@ fn load(path: Path) -> SavedGame? {
 // each save. It ends with the program, however that ends.
 fn SaveFile.hold_lock(edit self) {
   target = file_details.resolve_link(@path) catch e { fail Problem.unreadable(e.reason) }
-  file_details.with_parent(target, (folder, name) => {
-    file = folder.open_to_write(lock_name(name), durable: false)
-
-    // A lock on a file that's since been removed keeps nobody out.
-    if @lock is some(held) and held.stat().is_same_file(file.stat()) { return }
-    file.lock(0s)
-    @lock = file
-  }) catch e {
+  file_details.with_parent(target, (folder, saved_name) => {
+    name = lock_name(saved_name)
+    @lock_in(folder, name) catch e {
+      // The lock file is only at fault if it's there, and the folder would do.
+      if e.reason is :busy or folder.stat(name) is none { fail e }
+      check_writable(folder)
+      fail Problem.bad_lock(folder.name_of(name), e.reason)
+    }
+  }) catch io.Error(e) {
     fail problem_in_writing(e)
+  }
+}
+
+fn SaveFile.lock_in(edit self, folder: io.Folder, name: Str) {
+  // A file that's open to read can be locked too, except over NFS.
+  file = folder.open_to_write(name, durable: false) catch e {
+    folder.open(name) catch _ { fail e }
+  }
+
+  // A lock on a file that's since been removed keeps nobody out.
+  if @lock is some(held) and held.stat().is_same_file(file.stat()) { return }
+  file.lock(0s)
+  @lock = file
+}
+
+fn check_writable(folder: io.Folder) {
+  if FileControl.check_write_access_in(folder.handle, "", tests: false) is :failed(reason) {
+    fail folder.error("", reason)
   }
 }
 
