@@ -7,14 +7,7 @@ import net
 import settings
 import tasks
 import extra/tui
-
-// Plays the program's output on `screen`, which is a terminal emulator, until that shows `text`.
-fn wait_for(terminal: net.Conn, edit screen: tui.Pane, text: Str) {
-  while not screen.frame(0).text().contains(text) {
-    output = tasks.limit_waits(10s, () => terminal.next()) catch _ { none }
-    _ = screen.push(output else panic("it didn't show {text}, but {screen.frame(0).text()}"))
-  }
-}
+import ./playing { on_terminal, wait_for }
 
 const right = "\x1b[C"
 const down = "\x1b[B"
@@ -25,10 +18,6 @@ fn main() {
   play(80, 24)
   play(400, 110)
   io.with_temp_folder(folder => keep_the_largest_game(folder))
-}
-
-fn on_terminal(columns: tui.Dimension, rows: tui.Dimension) -> exec.Start {
-  exec.Start { input: :terminal, output: :terminal, rows, columns, input_permit: exec.any_input() }
 }
 
 fn play(columns: tui.Dimension, rows: tui.Dimension) {

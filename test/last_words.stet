@@ -1,0 +1,77 @@
+// Plays the built program, PROGRAM, where its saves are denied, and reads what it prints after q.
+// The runtime may add lines of its own there, which a simulated machine doesn't show.
+import exec
+import file_details
+import io
+import settings
+import tasks
+import unix { Process }
+import extra/tui
+import ./playing { on_terminal, wait_for }
+
+fn main() {
+  for is_put_right in [true, false] {
+    io.with_temp_folder(folder => play_hindered(folder, is_put_right))
+  }
+}
+
+fn play_hindered(folder: Path, is_put_right: Bool) {
+  program = settings.path("PROGRAM") else panic("PROGRAM isn't set")
+  file_details.make_symlink(program, "{folder}/game")
+  io.make_folders("{folder}/e")
+  var game = start(folder, "turn 0°")
+  game.press("z", "turn 15°")
+  game.quit(0, [])
+
+  file_details.chmod("{folder}/e", 0o555)
+  game = start(folder, "turn 15°")
+  game.press("z", "Not saved")
+  if is_put_right {
+    file_details.chmod("{folder}/e", 0o755)
+    game.press("z", "turn 45°")
+    game.quit(0, [])
+  } else {
+    game.quit(1, ["shadow-theater: the game wasn't saved: e/g can't be written: access is denied"])
+    file_details.chmod("{folder}/e", 0o755)
+  }
+
+  start(folder, if is_put_right { "turn 45°" } else { "turn 15°" }).quit(0, [])
+}
+
+type Game { child: exec.Child, screen: tui.Pane }
+
+// Starts a game on e/g in the folder, and waits for it to show the text.
+fn start(folder: Path, shown: Str) -> Game {
+  options = exec.Start { ..on_terminal(80, 24), folder, error: :terminal }
+
+  // File modes only count for root once it has given up its power to override them.
+  started = if Process.user() == 0 {
+    exec.start("setpriv --bounding-set=-all ./game --save e/g", options)
+  } else {
+    exec.start("./game --save e/g", options)
+  }
+
+  :started(child) = take started else panic("it didn't start")
+  var game = Game { child, screen: tui.Pane.new(80, 24, 0) }
+  game.press("", shown)
+  game
+}
+
+fn Game.press(edit self, keys: Str, shown: Str) {
+  terminal = Exec.stream(@child, :input) else panic("it has no terminal")
+  terminal.add(keys.bytes)
+  wait_for(terminal, edit @screen, shown)
+}
+
+// Presses q, and checks the exit code and the lines that follow once the terminal is back.
+fn Game.quit(self, code: u8, lines: [Text]) {
+  terminal = Exec.stream(@child, :input) else panic("it has no terminal")
+  terminal.add("q".bytes)
+  var output = List<u8>()
+  while tasks.limit_waits(10s, () => terminal.next()) is some(more) { output.extend(more) }
+  said = (output.cut_bytes("\x1b[?1049l").1 else panic("it kept the screen")).utf8_lossy()
+  if said.lines().map(line => "{line}") != lines { panic("it said {said}") }
+  if not (exec.wait_for_end(@child) is :exited(found) and found == code) {
+    panic("it didn't exit with {code}")
+  }
+}
