@@ -9,13 +9,29 @@ import unix { Process }
 import extra/tui
 import ./playing { on_terminal, wait_for }
 
+// A shared folder is one like /tmp. Only root can give a file to another user or group.
+table Hindrance             | file_at_fault: Str | needs_root: Bool {
+  read_only_folder          | "e/g"              | false
+  read_only_file            | "e/g"              | false
+  unreadable_lock           | "e/g.in-use"       | false
+  links_in_shared_folder    | "e/g"              | false
+  stranger_in_shared_folder | "e/g"              | true
+  strangers_group           | "e/g"              | true
+}
+
+const stranger = 54321
+
 fn main() {
-  for is_put_right in [true, false] {
-    io.with_temp_folder(folder => play_hindered(folder, is_put_right))
+  for hindrance in Hindrance.all {
+    if hindrance.needs_root and Process.user() != 0 { continue }
+    for is_put_right in [true, false] {
+      Console.print("{hindrance}, put right: {is_put_right}")
+      io.with_temp_folder(folder => play_hindered(folder, hindrance, is_put_right))
+    }
   }
 }
 
-fn play_hindered(folder: Path, is_put_right: Bool) {
+fn play_hindered(folder: Path, hindrance: Hindrance, is_put_right: Bool) {
   program = settings.path("PROGRAM") else panic("PROGRAM isn't set")
   file_details.make_symlink(program, "{folder}/game")
   io.make_folders("{folder}/e")
@@ -23,19 +39,56 @@ fn play_hindered(folder: Path, is_put_right: Bool) {
   game.press("z", "turn 15°")
   game.quit(0, [])
 
-  file_details.chmod("{folder}/e", 0o555)
+  hinder("{folder}/e", hindrance)
   game = start(folder, "turn 15°")
   game.press("z", "Not saved")
   if is_put_right {
-    file_details.chmod("{folder}/e", 0o755)
+    put_right("{folder}/e", hindrance)
     game.press("z", "turn 45°")
     game.quit(0, [])
   } else {
-    game.quit(1, ["shadow-theater: the game wasn't saved: e/g can't be written: access is denied"])
-    file_details.chmod("{folder}/e", 0o755)
+    reason = "{hindrance.file_at_fault} can't be written: access is denied"
+    game.quit(1, ["shadow-theater: the game wasn't saved: {reason}"])
+    put_right("{folder}/e", hindrance)
   }
 
   start(folder, if is_put_right { "turn 45°" } else { "turn 15°" }).quit(0, [])
+}
+
+fn hinder(folder: Path, hindrance: Hindrance) {
+  files: List<Path> = ["{folder}/g", "{folder}/g.in-use"]
+  match hindrance {
+    :read_only_folder => file_details.chmod(folder, 0o555)
+    :read_only_file => file_details.chmod("{folder}/g", 0o444)
+    :unreadable_lock => file_details.chmod("{folder}/g.in-use", 0)
+    :links_in_shared_folder => {
+      for file in files { file_details.make_hard_link(file, "{file}.link") }
+      file_details.chmod(folder, 0o1777)
+    }
+    :stranger_in_shared_folder => {
+      for file in files {
+        file_details.chmod(file, 0o666)
+        file_details.chown(file, stranger, none)
+      }
+
+      file_details.chmod(folder, 0o1777)
+    }
+    :strangers_group => {
+      file_details.chmod("{folder}/g", 0o664)
+      file_details.chown("{folder}/g", none, stranger)
+    }
+  }
+}
+
+// In a shared folder this mends only the saved file, since the lock file can serve as it is.
+fn put_right(folder: Path, hindrance: Hindrance) {
+  match hindrance {
+    :read_only_folder => file_details.chmod(folder, 0o755)
+    :read_only_file | :strangers_group => file_details.chmod("{folder}/g", 0o644)
+    :unreadable_lock => file_details.chmod("{folder}/g.in-use", 0o644)
+    :links_in_shared_folder => io.remove("{folder}/g.link")
+    :stranger_in_shared_folder => file_details.chown("{folder}/g", Process.user(), none)
+  }
 }
 
 type Game { child: exec.Child, screen: tui.Pane }
