@@ -20,6 +20,7 @@
 14. While any prop is close to no mark, help never moves one that I've brought close and that has its mark to itself, nor puts a twin on that mark.
 15. Ctrl-Z gives me my shell back, and `fg` my game, whether it's kept, not kept or failing to save, except at the small window's notice.
 16. A save never replaces a different saved game that was put in my file before that save began.
+17. When I quit, I'm told of a failed save only if the last try failed, in one line that names the file at fault.
 
 ## Other rules
 - A character cell is taken to be twice as tall as it's wide.

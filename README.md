@@ -49,7 +49,7 @@ Each change is saved within a second, and the next game carries on from there, w
 
 Giving both, or neither when there's no HOME, exits with 2. If the file is unreadable, damaged or not a saved game, or its folder is missing, or another game is using it, the program says which, leaves the file alone and exits with 1.
 
-If a save fails, you play on and see "Not saved". It's tried again at the next change and at the end. If that last try fails, you're told so, and q exits with 1.
+If a save fails, you play on and see "Not saved". It's tried again at the next change and at the end. If that last try fails, one line says so and names the file at fault, and q exits with 1.
 
 A save also fails if something else has put a different saved game in the file, such as a backup, and leaves that alone. Move it away, and your next change is saved.
 
@@ -72,7 +72,7 @@ The proofs are about the game's rules. Three things that those rules rely on are
 - **Taking a step back** restores the props and the selection from just before it, and doing it again restores those from just after. Going back any number of steps and then forward again returns the same arrangement and helping hands.
 - **Helping hands.** Each request before a win adds one, and taking a step back never lowers the count. It falls only when every prop goes back to where it started. The exact count after you undo or redo a restart is only tested.
 - **A kept game** comes back whole from the bytes that were made for its file: the same figure is on the stage, and every figure is just as you left it. When the game is saved, and that the next one starts from that file, are only tested.
-- **A file that can't be opened isn't overwritten.** What's proved is that each save checks the lock and the file first, and then writes the game all at once or not at all. That those checks refuse a file that's in use, damaged or not a saved game is only tested, and so is that taking the lock leaves the file alone.
+- **A file that can't be opened isn't overwritten.** What's proved is that each save checks the lock and the file first, and then writes the game all at once or not at all. That those checks refuse a file that's in use, damaged or not a saved game is only tested, and so is that taking the lock and checking permissions leave the file alone.
 - **Another saved game isn't overwritten.** Each save reads the file first, and writes only if it finds no file, the game that this one last read or wrote, or one that it has since failed to save. A game that's put there during the save isn't protected. That a failed save counts only if it may have reached the file, and that a save goes ahead when it should, are only tested.
 
 The proofs take Stet's libraries on trust, and suppose that memory doesn't run out. They don't rule out a freeze or a crash, except that help can't freeze, and can't crash short of 2^56 requests.
@@ -87,6 +87,8 @@ The proofs take Stet's libraries on trust, and suppose that memory doesn't run o
 - That a prop that's left out leaves something uncovered on the screen, and that the overhead view's words can be read, in the smallest windows and in generated ones.
 - The overhead view: each sample's outline, which prop hides which, the props' colors, the beam and the list of props.
 - That the game is kept however it ends, that a kill, a power cut or a failing disk leaves a whole game, and that a slow disk holds up no key, on a simulated machine. Also the options, the refusals and "Not saved".
+- That Ctrl-Z suspends a game that's kept, not kept or failing to save, on a simulated machine.
+- That a leftover `.in-use` file serves or is named, and that quitting prints one line if the last save failed, and otherwise nothing. The built program is tried with six kinds of denied save, two of which need root to set up.
 - The keys and their capitals, the meters, the advice, the notice in a small window, the curtain call and its timing, drawing without color, and putting the terminal back.
 
 Indexes and arithmetic that aren't proved safe are checked as the program runs.
@@ -102,5 +104,6 @@ Indexes and arithmetic that aren't proved safe are checked as the program runs.
 | puzzle, stagehand, show | One attempt at a figure, the help, and the order of play |
 | puzzle_proofs, stagehand_proofs | The proofs that moves and help lead to a win, and that help spares close props |
 | saved_game, save_file, autosave | What's kept of a game, the file that it's in, and when it's saved |
+| denials | The writes that would be denied, which the game doesn't try |
 | picture, screen_picture, stage_picture, curtain_call | Square pixels, and the three pictures |
 | keys, view, main | The keys, the layout and the terminal |

@@ -3,7 +3,7 @@ import crc
 import file_details
 import io
 import system { FsError }
-import unix { FileControl }
+import ./denials
 import ./figures
 import ./saved_game { SavedGame, heading }
 
@@ -76,7 +76,13 @@ pub fn SaveFile.save(edit self, game: SavedGame) {
   }
 
   claim if succeeds { io.save returned _ }
-  claim never uses files except [files.read, SaveFile.hold_lock, io.save]
+  claim never uses files except [
+    files.read,
+    SaveFile.hold_lock,
+    with_target,
+    denials.check_save,
+    io.save,
+  ]
 
   @hold_lock()
 
@@ -86,6 +92,7 @@ pub fn SaveFile.save(edit self, game: SavedGame) {
     (@last_seen, @maybe_written) = (found, none)
   }
 
+  with_target(@path, (folder, name) => denials.check_save(folder, name))
   io.save(@path, saved_game.encode(game)) catch e {
     if e.reason is :other { @maybe_written = game }  // It may have replaced the file first.
     fail problem_in_writing(e)
@@ -117,24 +124,25 @@ fn load(path: Path) -> SavedGame? {
 // The lock is on an empty file beside the saved one, which may not be there yet and is replaced at
 // each save. It ends with the program, however that ends.
 fn SaveFile.hold_lock(edit self) {
-  target = file_details.resolve_link(@path) catch e { fail Problem.unreadable(e.reason) }
-  file_details.with_parent(target, (folder, saved_name) => {
+  with_target(copy @path, (folder, saved_name) => {
     name = lock_name(saved_name)
     @lock_in(folder, name) catch e {
       // The lock file is only at fault if it's there, and the folder would do.
       if e.reason is :busy or folder.stat(name) is none { fail e }
-      check_writable(folder)
+      denials.check_folder(folder)
       fail Problem.bad_lock(folder.name_of(name), e.reason)
     }
-  }) catch io.Error(e) {
-    fail problem_in_writing(e)
-  }
+  })
 }
 
 fn SaveFile.lock_in(edit self, folder: io.Folder, name: Str) {
   // A file that's open to read can be locked too, except over NFS.
-  file = folder.open_to_write(name, durable: false) catch e {
-    folder.open(name) catch _ { fail e }
+  file = if denials.may_be_planted(folder, name) {
+    folder.open(name)
+  } else {
+    folder.open_to_write(name, durable: false) catch e {
+      folder.open(name) catch _ { fail e }
+    }
   }
 
   // A lock on a file that's since been removed keeps nobody out.
@@ -143,10 +151,10 @@ fn SaveFile.lock_in(edit self, folder: io.Folder, name: Str) {
   @lock = file
 }
 
-fn check_writable(folder: io.Folder) {
-  if FileControl.check_write_access_in(folder.handle, "", tests: false) is :failed(reason) {
-    fail folder.error("", reason)
-  }
+// Calls `act` with the folder and the name of the file that the path leads to.
+fn with_target(path: Path, act: fn(io.Folder, Str) fails io.Error | Problem) {
+  target = file_details.resolve_link(path) catch e { fail Problem.unreadable(e.reason) }
+  file_details.with_parent(target, act) catch io.Error(e) { fail problem_in_writing(e) }
 }
 
 // A name can't have more than 255 bytes, so a long one has no room for an ending.

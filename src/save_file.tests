@@ -1,7 +1,10 @@
 import system { FakeDisk, FakeLog }
+import unix { FakeProcess }
 import ./show { Show }
 
-with Fs, Disk, FileInfo, FileControl = FakeDisk.new(), Log = FakeLog.new()
+with Fs, Disk, FileInfo, FileControl = FakeDisk.new(),
+  Log = FakeLog.new(),
+  Process = FakeProcess.new()
 
 // Games are told apart here by the figure that's on the stage.
 fn game_at(current: Size) -> SavedGame {
