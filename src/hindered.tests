@@ -4,8 +4,8 @@ import file_details
 import io
 import server/scenarios { main_host, read_file_bytes, remove_file, write_file }
 import ./machine {
-  begin, chmod, expect_next_game, expect_refusal, make_folder, on_machine, press, quit,
-  quit_silently, quit_unsaved, rename,
+  all_files, begin, chmod, expect_next_game, expect_refusal, make_folder, make_link, on_machine,
+  press, quit, quit_silently, quit_unsaved, rename,
 }
 
 fn contents_of(file: Str) -> List<u8> { read_file_bytes(file) else panic("there's no {file}") }
@@ -141,5 +141,24 @@ test "whatever has the lock file's name, a game is saved or names what's at faul
       file,
       if is_folder_writable and fault is none { "turn 30°" } else { "turn 15°" },
     )
+  })
+}
+
+test "a link into a missing folder says so, and works once the folder is there" with scenarios {
+  target: Path = each("/here/usb/game", "usb/game", "second")
+  on_machine(() => {
+    make_folder("usb")
+    make_link("usb/game", "second")
+    make_link(target, "l")
+    rename("usb", "away")
+    before = all_files()
+    expect_refusal("l", "is in a folder that's missing")
+    expect all_files() == before
+
+    rename("away", "usb")
+    quit(begin("--save l"), "z")
+    expect_next_game("usb/game", "turn 15°")
+    expect main_host().run_function(() => io.stat_no_follow("l") catch _ { none })?.kind
+      is some(:link)
   })
 }

@@ -75,3 +75,7 @@ pub fn make_folder(path: Path) {
 pub fn chmod(path: Path, mode: Int) {
   main_host().run_function(() => file_details.chmod(path, mode) catch e { panic("{e}") })
 }
+
+pub fn make_link(target: Path, at: Path) {
+  main_host().run_function(() => file_details.make_symlink(target, at) catch e { panic("{e}") })
+}
