@@ -105,7 +105,61 @@ test "a link into a missing folder, as on a disk that isn't plugged in, is refus
   io.make_folders("d")
   file_details.make_symlink("d/a", "link")
   io.remove("d")
-  expect game_in("link") fails :unreadable(_)
+  expect game_in("link") fails :no_folder
+}
+
+type Mishap = nothing | no_file | no_folder | no_outer_folder | folder_mode(Int) | not_a_game
+
+fn befall(mishap: Mishap) {
+  match mishap {
+    :nothing => {}
+    :no_file => io.remove("d/e/a")
+    :no_folder => io.remove_tree("d/e")
+    :no_outer_folder => io.remove_tree("d")
+    :folder_mode(mode) => file_details.chmod("d/e", mode)
+    :not_a_game => io.save("d/e/a", "hello")
+  }
+}
+
+// Opens the game and saves another, and returns what goes wrong with each.
+fn problems_of(path: Path, mishap: Mishap, is_during_play: Bool) -> (Problem?, Problem?) {
+  io.make_folders("d/e")
+  keep("d/e/a", game_at(1))
+  var file = SaveFile.new(path), in_opening: Problem? = none, in_saving: Problem? = none
+  if not is_during_play { befall(mishap) }
+  _ = file.open() catch problem { in_opening = problem }
+  if is_during_play { befall(mishap) }
+  file.save(game_at(2)) catch problem { in_saving = problem }
+
+  if mishap is :folder_mode(_) { file_details.chmod("d/e", 0o755) }
+  io.remove_tree("d")
+  (in_opening, in_saving)
+}
+
+test "whatever befalls a file, before or during play, a link to it has the same problems" {
+  mishap: Mishap = each(
+    :nothing,
+    :no_file,
+    :no_folder,
+    :no_outer_folder,
+    :folder_mode(0o555),
+    :folder_mode(0),
+    :not_a_game,
+  )
+  (link, is_during_play): (Path, Bool) = (each("full", "relative", "second"), each(false, true))
+  io.make_folders("d/e")
+  file_details.make_symlink("/here/d/e/a", "full")
+  file_details.make_symlink("d/e/a", "relative")
+  file_details.make_symlink("relative", "second")
+  expect problems_of(link, mishap, is_during_play) == problems_of("d/e/a", mishap, is_during_play)
+}
+
+test "a stranger's link in a shared folder is denied, and no folder is said to be missing" {
+  io.make_folders("d")
+  file_details.make_symlink("/here/a", "d/link")
+  file_details.set_metadata(io.Folder.open_to_edit("d"), "link", user: 2000)
+  file_details.chmod("d", 0o1777)
+  expect game_in("d/link") fails :unreadable(:denied)
 }
 
 type Player = Int where 0 <= it <= 1
