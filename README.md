@@ -47,7 +47,7 @@ Each change is saved within a second, and the next game carries on from there, w
 | `--save FILE` | In FILE. If there's no such file yet, a new game begins |
 | `--no-save` | Nowhere. It plays a new game, and reads and writes nothing |
 
-Giving both, or neither when there's no HOME, exits with 2. If the file is unreadable, damaged or not a saved game, or its folder is missing, or another game is using it, the program says which, leaves the file alone and exits with 1.
+Giving both, or neither when there's no HOME, exits with 2. If the file is unreadable, damaged or not a saved game, or its folder is missing, or another game is using it, the program says which, leaves the file alone and exits with 1. A link counts as the file that it leads to.
 
 If a save fails, you play on and see "Not saved". It's tried again at the next change and at the end. If that last try fails, one line says so and names the file at fault, and q exits with 1.
 

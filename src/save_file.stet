@@ -153,8 +153,18 @@ fn SaveFile.lock_in(edit self, folder: io.Folder, name: Str) {
 
 // Calls `act` with the folder and the name of the file that the path leads to.
 fn with_target(path: Path, act: fn(io.Folder, Str) fails io.Error | Problem) {
-  target = file_details.resolve_link(path) catch e { fail Problem.unreadable(e.reason) }
+  target = file_details.resolve_link(path) catch e {
+    fail if leads_nowhere(path) { Problem.no_folder } else { Problem.unreadable(e.reason) }
+  }
+
   file_details.with_parent(target, act) catch io.Error(e) { fail problem_in_writing(e) }
+}
+
+// `resolve_link` is denied both for a link into a missing folder and for one that isn't safe to
+// write through. Opening the link to write tells them apart.
+fn leads_nowhere(link: Path) -> Bool {
+  _ = io.open_to_write(link, create: false) catch e { return e.reason is :missing }
+  false
 }
 
 // A name can't have more than 255 bytes, so a long one has no room for an ending.
