@@ -1,7 +1,7 @@
 # Notes
 
 ## Open questions about the spec
-- What should help do when every prop is in place, but the shadow doesn't win? Passing over them all would break rule 6. So it takes the first that isn't exactly on its mark, going round from the selected one, and puts it exactly on that same mark.
+None.
 
 ## Rules that must always hold
 1. I can make every figure with the props and the keys that I'm given, whatever I've done so far.
@@ -27,7 +27,8 @@
 - The notice in a small window is "Make the window at least 72 by 22. It's 50 by 16 now. q quits.", with the present size. It wraps between words, and whatever still doesn't fit is cut off.
 - While the notice shows, only q and Ctrl-C work. Any other key is dropped, even Ctrl-Z. A curtain call waits, and then goes on from where it was.
 - A terminal that reports no size is taken to be 80 by 24.
-- A pixel shows what's at its center, and at 80 by 24 it's one step wide. So a sliver that's thinner than that may not show, though the meter counts it.
+- A pixel shows what's at its center, and at 80 by 24 it's one step wide. So a sliver that's thinner than that may not show, though the meter counts it. An edge-on prop that's that thin may show no shadow at all.
+- A held key may lag in a window larger than 320 by 80.
 - While too much is uncovered, the advice is to cover the figure. After that it speaks of too much spill, then of a bare part, and then of one that sticks out.
 - The props start apart. At the start of a figure, I can see each prop's shadow on its own: every prop casts some shadow on the screen, and no point of it is shaded by two.
 - A prop that's brought nearer heads straight for the lamp, so its shadow swells where it is, by about a tenth at each of eight steps.
@@ -40,6 +41,7 @@
 - Help takes the first prop that isn't in place, going round from the selected one, puts it exactly on the nearest free mark, and selects it. Twins, which have the same shape and size, may take each other's marks.
 - A prop is close to a mark of its own shape and size if no part of its shadow, or of the one that it would cast there, is more than two steps, across or up, from the other, measured as for a win. It's exactly on the mark if the two shadows are the same.
 - A close prop is in place, and its mark isn't free. Of twins that are close to one mark, only one is in place: one that's exactly on it, and if that doesn't decide, the one that help would come to last.
+- If every prop is in place but the shadow doesn't win, help takes the first that isn't exactly on its mark, going round from the selected one, and puts it exactly on that same mark.
 - Any figure can be played at any time, and keeps its arrangement while another is on the stage. Coming back to one that's been made replays its curtain call, and restarting it gives up its star.
 - Enter skips the figures that have been made, until they all have.
 - A step is one move, stride, request for help or r that changes a pose or the count of helping hands. Selecting a prop or a figure isn't one. An r that isn't a step still selects the first prop.
@@ -51,6 +53,7 @@
 - A kill or a power cut leaves a whole game that I really had, and never stops the next one from starting.
 - A file that's unreadable, damaged, not a saved game or in use, or whose folder is missing, gets one line that names it and says which, and exit 1, before the screen is taken over. Games on different files don't hinder each other. A symbolic link counts as the file that it leads to, and the `.in-use` file is beside that one.
 - A folder that can't be written doesn't stop the game from starting. Its saves just fail, and the line names the saved file, whatever has the `.in-use` name.
+- An `.in-use` file serves if I can read it or write it. In a folder such as /tmp, one that's a stranger's or has a second name has to be readable.
 - A save also fails if the file has meanwhile become one that the game would refuse to open, or holds a saved game other than the one that this game last read or wrote, and leaves it alone. Only the contents count, and a file that has gone is written again. A save that a failing disk cut short may have reached the file, so its game counts as written too.
 - After a save fails, "Not saved" shows beside the meters or the curtain call's credit, or below the notice if there's room, until one succeeds. The next try is at the next change, or at the end. If that last one fails, a line says so once the terminal is back, and q exits with 1.
 - Giving both --save and --no-save, or neither when HOME is unset or empty, exits with 2.
