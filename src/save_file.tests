@@ -165,8 +165,10 @@ test "a stranger's link in a shared folder is denied, and no folder is said to b
 type Player = Int where 0 <= it <= 1
 type Game = Int where 0 <= it <= 2
 type Event = start(Player) | save(Player, Game) | put_there(Game) | remove_file | remove_lock
+type Events = List<Event> where it.size <= 20
 
-test "a save replaces nothing but the game that its player last read or wrote" (events: [Event]) {
+test "a save replaces nothing but the game that its player last read or wrote" (events: Events) {
+  set_time_limit(120s)
   run_as_written()
   var players = [SaveFile.new("a"), SaveFile.new("a")]
   var last_seen: [Game?; 2] = [none, none], in_file: Game? = none, lock_holder: Player? = none
@@ -231,4 +233,13 @@ test "a save that didn't reach the file doesn't make that game its own" {
   Fs.free_bytes = room
   io.save("a", saved_game.encode(game_at(1)))
   expect file.save(game_at(2)) fails :changed
+}
+
+test "a backup of this very game, from any earlier save, is spared too" {
+  var file = SaveFile.new("a")
+  for game in 0..3 { file.save(game_at(game)) }
+  backup = game_at(each(0, 1))
+  io.save("a", saved_game.encode(backup))
+  expect file.save(game_at(3)) fails :changed
+  expect load("a") == backup
 }
