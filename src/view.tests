@@ -1,94 +1,12 @@
-// A Session runs the view with no terminal.
 import extra/tui { Color, Frame }
 import ./figures { Figure }
 import ./pixels { extent, pixels_of }
+import ./player { Choices, Player, key_for, words_of }
 import ./pose { Move, Pose }
 import ./prop { Prop }
 import ./solid { Solid }
 
 const shadow_inks: List<Ink> = [:covered, :spill, :selected_covered, :selected_spill]
-
-table key_for(move: Move) -> Str {
-  :left         => "\x1b[D"
-  :right        => "\x1b[C"
-  :raise        => "\x1b[A"
-  :lower        => "\x1b[B"
-  :nearer       => "+"
-  :farther      => "-"
-  :turn_left    => "z"
-  :turn_right   => "x"
-  :swivel_left  => "c"
-  :swivel_right => "v"
-}
-
-type Player {
-  show: Show,
-  session: ui.Session,
-  size: (Int, Int),
-  medium: Medium = :colors,
-  is_unsaved: Bool = false,
-}
-
-fn Player.of(take show: Show, size: (Int, Int)) -> Player {
-  Player { show, session: ui.Session.new(size), size }
-}
-
-fn Player.new(figure: Figure, size: (Int, Int) = (80, 24)) -> Player {
-  Player.of(Show.new([figure]), size)
-}
-
-fn Player.of_whole_show(size: (Int, Int) = (80, 24)) -> Player {
-  Player.of(Show.new(figures.all), size)
-}
-
-fn Player.press(edit self, typed: Str) -> Frame {
-  @session.send_keys(typed)
-  @session.render((edit provider) => with ui.View = edit provider {
-    draw(edit @show, @medium, @size, @is_unsaved)
-  })
-}
-
-// Lets time pass until the view has nothing more to show.
-fn Player.wait(edit self) -> Frame {
-  while @session.next_timeout() is some(wait) {
-    @session.advance(wait)
-    _ = @press("")
-  }
-
-  @press("")
-}
-
-// Lets this much time pass, and draws whenever the view has asked to.
-fn Player.wait_for(edit self, time: Duration) -> Frame {
-  var left = time
-  while @session.next_timeout() is some(wait) and wait <= left {
-    @session.advance(wait)
-    left -= wait
-    _ = @press("")
-  }
-
-  @session.advance(left)
-  @press("")
-}
-
-// Nothing is drawn yet, so the next key or beat arrives together with the new size.
-fn Player.set_size(edit self, size: (Int, Int)) {
-  @size = size
-  @session.resize(size)
-}
-
-fn Player.resize(edit self, size: (Int, Int)) -> Frame {
-  @set_size(size)
-  @press("")
-}
-
-fn Player.walk(edit self, at: Size, to: Pose) -> Frame {
-  moves = pose.route(@show.puzzle().props[at].pose, to)
-  @press("{at + 1}" + moves.map(move => key_for(move)).join(""))
-}
-
-// Returns the frame's text on one line, with single spaces.
-fn words_of(frame: Frame) -> Text { frame.text().words().list().join(" ") }
 
 fn lone(solid: Solid, pose: Pose) -> Figure {
   Figure { title: "The Sample", marks: [Prop { solid, pose }] }
@@ -338,16 +256,6 @@ test "h places the selected prop, and leaves the others" {
   expect player.show.puzzle().props == [start[0], figures.cottage.marks[1], start[2]]
 }
 
-// Returns the words on the screen. The arrows stand for their keys, and the double ones add Shift.
-fn Player.play(edit self, keys: Str) -> Text {
-  var typed = Text(keys)
-  for (arrow, code) in [("↑", "A"), ("→", "C"), ("←", "D"), ("⇒", "1;2C"), ("⇐", "1;2D")] {
-    typed = typed.replace(arrow, "\x1b[{code}")
-  }
-
-  words_of(@press(typed))
-}
-
 test "h passes over a block that's one step off, and places the roof" {
   var player = Player.of_whole_show(), expected = copy figures.cottage.marks
   expected[0].pose.across -= 1
@@ -498,15 +406,6 @@ test "without color, the stage, the screen, the meters and the curtain call all 
   _ = player.press("hhh")
   finale = player.wait().text()
   expect ["▒▒", "███", "==="].all(glyphs => finale.contains(glyphs))
-}
-
-type Choices = List<u8> where it.size <= 40
-
-// Presses one of the keys that the view is listening for, other than those that quit.
-fn Player.press_any(edit self, choice: u8) -> Frame {
-  events = @session.active_events().filter(event => event is not :key(:char('q' | 'Q'), :plain))
-  @session.send_event(events[choice % events.size])
-  @press("")
 }
 
 test "whatever keys are pressed, the figure can still be made with the keys" (choices: Choices) {
@@ -708,9 +607,6 @@ test "neither resizing, nor keys or time behind the notice, changes the game" (
 
   expect player.resize((80, 24)).runs() == other.press("").runs()
 }
-
-// The number that's shown beside the selected prop.
-fn Player.selected_number(self) -> Int { @show.puzzle().selected + 1 }
 
 test "u takes a step back and y does it again, each with its selection" {
   var player = Player.of_whole_show()
