@@ -2,6 +2,7 @@
 import server/scenarios {
   HostProcess, read_file_bytes, run_command, start_command, wait, write_file,
 }
+import ./keyboard { codes_for }
 import ./machine { all_files, begin, expect_refusal, on_machine, press, quit, rename, screen_of }
 import ./main as program
 
@@ -64,7 +65,7 @@ test "--no-save plays a new game, and writes nothing" with scenarios {
 // Presses Ctrl-Z straight after these keys, and once the shell has the terminal, does as fg does.
 fn suspend_and_resume(game: HostProcess, typed_first: Str) {
   before = game.terminal_output().size
-  game.type_text("{typed_first}\x1a")
+  game.type_text("{codes_for(typed_first)}\x1a")
   wait(1s)
   expect game.terminal_output()[before..].contains("\x1b[?1049l")
   game.signal(:cont)
@@ -74,7 +75,7 @@ test "Ctrl-Z suspends a game that isn't kept, and it carries on afterward" with 
   on_machine(() => {
     before = all_files()
     game = begin("--no-save")
-    suspend_and_resume(game, "\x1b[D")
+    suspend_and_resume(game, "←")
     suspend_and_resume(game, "z")
     expect press(game, "").contains("turn 15°")
     expect press(game, "u").contains("turn 0°")
@@ -269,9 +270,9 @@ test "however a game is kept, Ctrl-Z suspends it after any key, and loses nothin
   on_machine(() => {
     game = game_that_is(keeping)
     never_suspended = begin("--no-save")
-    for typed in ["", "\t", "\x1b[D", "z", "u", "y", "r", "n", "p", "h", "hh", "\r"] {
+    for typed in ["", "\t", "←", "z", "u", "y", "r", "n", "p", "h", "hh", "\r"] {
       suspend_and_resume(game, typed)
-      never_suspended.type_text(typed)
+      never_suspended.type_text(codes_for(typed))
       wait(10s)  // Any curtain call is over by now.
       expect press(game, "").replace(" Not saved", "") == press(never_suspended, "")
     }

@@ -3,6 +3,7 @@ import file_details
 import io
 import extra/tui { Frame }
 import server/scenarios { HostProcess, main_host, start_command, wait }
+import ./keyboard { codes_for }
 import ./main as program
 
 pub fn on_machine(scene: fn()) {
@@ -17,7 +18,7 @@ pub fn screen_of(game: HostProcess) -> Frame {
 
 // Returns the words that are on the screen a second later.
 pub fn press(game: HostProcess, typed: Str) -> Text {
-  game.type_text(typed)
+  game.type_text(codes_for(typed))
   wait(1s)
   screen_of(game).text().words().list().join(" ")
 }
@@ -30,7 +31,7 @@ pub fn begin(arguments: Str = "") -> HostProcess {
 }
 
 pub fn quit(game: HostProcess, typed_first: Str = "") {
-  game.type_text("{typed_first}q")
+  game.type_text("{codes_for(typed_first)}q")
   expect game.wait_for_exit(1s) == 0
 }
 

@@ -2,23 +2,11 @@
 import extra/term_ui as ui
 import extra/tui { Frame }
 import ./figures { Figure }
+import ./keyboard { codes_for, key_for }
 import ./picture { Medium }
-import ./pose { Move, Pose }
+import ./pose { Pose }
 import ./show { Show }
 import ./view
-
-pub table key_for(move: Move) -> Str {
-  :left         => "\x1b[D"
-  :right        => "\x1b[C"
-  :raise        => "\x1b[A"
-  :lower        => "\x1b[B"
-  :nearer       => "+"
-  :farther      => "-"
-  :turn_left    => "z"
-  :turn_right   => "x"
-  :swivel_left  => "c"
-  :swivel_right => "v"
-}
 
 pub data Player {
   show: Show,
@@ -40,22 +28,15 @@ pub fn Player.of_whole_show(size: (Int, Int) = (80, 24)) -> Player {
   Player.of(Show.new(figures.all), size)
 }
 
-pub fn Player.press(edit self, typed: Str) -> Frame {
-  @session.send_keys(typed)
+pub fn Player.press(edit self, keys: Str) -> Frame {
+  @session.send_keys(codes_for(keys))
   @session.render((edit provider) => with ui.View = edit provider {
     view.draw(edit @show, @medium, @size, @is_unsaved)
   })
 }
 
-// Returns the words on the screen. The arrows stand for their keys, and the double ones add Shift.
-pub fn Player.play(edit self, keys: Str) -> Text {
-  var typed = Text(keys)
-  for (arrow, code) in [("↑", "A"), ("→", "C"), ("←", "D"), ("⇒", "1;2C"), ("⇐", "1;2D")] {
-    typed = typed.replace(arrow, "\x1b[{code}")
-  }
-
-  words_of(@press(typed))
-}
+// Returns the words that are on the screen after these keys.
+pub fn Player.play(edit self, keys: Str) -> Text { words_of(@press(keys)) }
 
 pub type Choices = List<u8> where it.size <= 40
 

@@ -1,7 +1,8 @@
 import extra/tui { Color, Frame }
 import ./figures { Figure }
+import ./keyboard { key_for }
 import ./pixels { extent, pixels_of }
-import ./player { Choices, Player, key_for, words_of }
+import ./player { Choices, Player, words_of }
 import ./pose { Move, Pose }
 import ./prop { Prop }
 import ./solid { Solid }
@@ -27,21 +28,21 @@ test "each key makes its move, and Shift makes a stride of it" {
   _ = player.press("+" + key_for(move))
   expect player.show.puzzle().props[0].pose == start.after(:nearer).after(move)
   var strider = Player.new(figures.cottage)
-  _ = strider.press("\x1b[1;2C")
+  _ = strider.press("⇒")
   expect strider.show.puzzle().props[0].pose == Pose { ..start, across: start.across + 4 }
 }
 
 test "each key changes the one part of the pose that README.md says it does" {
   start = Pose { across: 11, up: -14, nearness: 1 }
   (typed, expected) = each(
-    ("\x1b[D", Pose { ..start, across: 10 }),
-    ("\x1b[C", Pose { ..start, across: 12 }),
-    ("\x1b[A", Pose { ..start, up: -13 }),
-    ("\x1b[B", Pose { ..start, up: -15 }),
-    ("\x1b[1;2D", Pose { ..start, across: 7 }),
-    ("\x1b[1;2C", Pose { ..start, across: 15 }),
-    ("\x1b[1;2A", Pose { ..start, up: -10 }),
-    ("\x1b[1;2B", Pose { ..start, up: -18 }),
+    ("←", Pose { ..start, across: 10 }),
+    ("→", Pose { ..start, across: 12 }),
+    ("↑", Pose { ..start, up: -13 }),
+    ("↓", Pose { ..start, up: -15 }),
+    ("⇐", Pose { ..start, across: 7 }),
+    ("⇒", Pose { ..start, across: 15 }),
+    ("⇑", Pose { ..start, up: -10 }),
+    ("⇓", Pose { ..start, up: -18 }),
     ("+", Pose { ..start, nearness: 2 }),
     ("=", Pose { ..start, nearness: 2 }),
     ("-", Pose { ..start, nearness: 0 }),
@@ -58,7 +59,7 @@ test "each key changes the one part of the pose that README.md says it does" {
 }
 
 test "Tab, Shift-Tab and the digits select a prop" {
-  (typed, selected) = each(("\t", 1), ("\x1b[Z", 2), ("3", 2), ("29", 1))
+  (typed, selected) = each(("\t", 1), ("⇤", 2), ("3", 2), ("29", 1))
   var player = Player.new(figures.cottage)
   _ = player.press(typed)
   expect player.show.puzzle().selected == selected
@@ -189,8 +190,8 @@ test "it says why a shadow that's close in area doesn't win" {
 
 test "a figure that's nearly made has no star yet" {
   var player = Player.new(figures.fish)
-  expect words_of(player.press("hhh")).starts_with("☆ 1/1 The Fish Nearly!")
-  expect words_of(player.press("h")).starts_with("★ 1/1 The Fish Bravo!")
+  expect player.play("hhh").starts_with("☆ 1/1 The Fish Nearly!")
+  expect player.play("h").starts_with("★ 1/1 The Fish Bravo!")
 }
 
 test "it says so when the only fault is a part that sticks out" {
@@ -204,7 +205,7 @@ test "it says so when the only fault is a part that sticks out" {
 
 test "a blob that smothers the figure is told that it spills, and not to cover the figure" {
   var player = Player.new(figures.cottage)
-  words = words_of(player.press("1h++++2h++++3h"))
+  words = player.play("1h++++2h++++3h")
   expect words.contains("uncovered 0% ██ spill 84%")
   expect words.contains("Too much shadow spills outside.") and not words.contains("Cover the")
 }
@@ -325,7 +326,7 @@ test "Enter passes over a figure that's been made" {
 
 test "the legend lists the keys that work, before a win and at the curtain call" {
   var player = Player.new(figures.cottage)
-  before = words_of(player.press(""))
+  before = player.play("")
   expect before.ends_with(
     "Tab select ←→ slide ↑↓ raise +/- to/from lamp z/x turn c/v swivel Shift-arrow stride "
       + "h help u/y undo/redo r reset n/p figure q quit"
@@ -434,7 +435,7 @@ fn notice_for(size: (Int, Int)) -> Text {
 
 test "a small window shows only a notice, with its present size" {
   var player = Player.of_whole_show((50, 16))
-  expect words_of(player.press("p1h2h3h5h6h7h"))
+  expect player.play("p1h2h3h5h6h7h")
     == "Make the window at least 72 by 22. It's 50 by 16 now. q quits."
   for size in [(71, 22), (72, 21)] { expect words_of(player.resize(size)) == notice_for(size) }
   _ = player.press("q")
@@ -457,7 +458,7 @@ test "keys that are pressed in a small window do nothing, then or later" {
   var player = Player.of_whole_show()
   before = player.press("hh").runs()
   _ = player.resize((60, 20))
-  _ = player.press("hrn\t\x1b[C")
+  _ = player.press("hrn\t→")
   expect player.resize((80, 24)).runs() == before
   _ = player.press("h")
   expect words_of(player.wait()).contains("The Cottage, with 3 helping hands")
@@ -568,8 +569,7 @@ type Beats = Int where 0 <= it <= 20
 type Happening = resize(Window) | key(u8) | help | wait(Beats)
 type Happenings = List<Happening> where it.size <= 15
 
-const every_key: List<Text> = "\t \x1b[Z \r 1 2 3 h r u y n p \x1b[1;2C".split(' ')
-    .map(key => Text(key))
+const every_key: List<Text> = "\t ⇤ \r 1 2 3 h r u y n p ⇒".split(' ').map(key => Text(key))
   + Move.all.map(move => Text(key_for(move)))
 
 // The other player's window never changes, and has just the keys and the time that were seen.
@@ -622,7 +622,7 @@ test "u takes a step back and y does it again, each with its selection" {
 test "a stride is one step, and a key that changes nothing is none" {
   var player = Player.of_whole_show()
   start = player.press("")
-  expect player.press("\x1b[1;2D".repeat(3) + "\x1b[D").text().contains("spill 42%")
+  expect player.press("⇐⇐⇐←").text().contains("spill 42%")
   expect player.press("u").text().contains("spill 50%")
   expect player.press("u").runs() == start.runs() and start.text().contains("spill 56%")
   expect player.press("ry").text().contains("spill 50%")
@@ -634,14 +634,14 @@ test "taking back a win gives up the star, and regaining it starts the curtain c
   later = player.wait_for(2s).runs()
   expect player.press("y").runs() == later
 
-  words = words_of(player.press("u"))
+  words = player.play("u")
   expect words.starts_with("☆☆☆☆☆☆") and words.contains("uncovered 5% ██ spill 7%")
   expect player.selected_number() == 2 and player.session.next_timeout() is none
   for typed in ["y", "ru"] {
     expect player.press(typed).runs() == won and player.wait_for(2s).runs() == later
   }
 
-  expect words_of(player.press("")).contains("with 3 helping hands")
+  expect player.play("").contains("with 3 helping hands")
   _ = player.press("uh")
   expect words_of(player.wait_for(1s)).contains("with 4 helping hands")
 }
@@ -650,7 +650,7 @@ test "the helping hands are the requests since the last r that stands" {
   var player = Player.of_whole_show()
   _ = player.press("hhhrhuu")
   expect words_of(player.wait_for(1s)).contains("The Cottage, with 4 helping hands")
-  expect words_of(player.press("yy")).contains("uncovered 42% ██ spill 28%")
+  expect player.play("yy").contains("uncovered 42% ██ spill 28%")
   _ = player.press("hh")
   expect words_of(player.wait_for(1s)).contains("The Cottage, with 3 helping hands")
 }
