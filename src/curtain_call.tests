@@ -1,5 +1,6 @@
 import ./figures { Figure }
 import ./pixels { pixels_of }
+import ./player { Player, words_of }
 import ./pose { Pose }
 import ./prop { Prop }
 
@@ -44,4 +45,48 @@ test "the roses have all landed by the end" {
   expect rose_at(each(0..rose_count), ends.float_seconds()) is some(rose) and rose.y < floor_y
   puzzle = won(figures.cottage)
   expect seen(puzzle, starts, :rose).is_empty() and seen(puzzle, ends, :rose).size >= rose_count
+}
+
+test "a win brings a curtain call, which ends and waits for the player" {
+  var player = Player.new(figures.cottage)
+  _ = player.walk(0, figures.cottage.marks[0].pose)
+  expect pixels_of(player.press("hh"), [:curtain]).is_empty()
+  var time = 0s
+  while player.session.next_timeout() is some(wait) {
+    player.session.advance(wait)
+    time += wait
+    _ = player.press("")
+    expect time <= 7s
+  }
+
+  frame = player.press("")
+  expect not pixels_of(frame, [:curtain]).is_empty() and frame.text().contains("Encore!")
+  expect frame.text().contains("The Cottage, with 2 helping hands")
+  expect pixels_of(player.press("r"), [:curtain]).is_empty()
+}
+
+test "the curtain call takes its time" {
+  var player = Player.of_whole_show()
+  _ = player.press("hhh")
+  var now = 0s, frames = Map<Int, Frame>()
+  for ms in [700, 750, 800, 900, 2900, 3100, 6500, 6950, 7000] {
+    frames[ms] = player.wait_for(Duration.from_ms(ms) - now)
+    now = Duration.from_ms(ms)
+    is_backstage = ms < 800
+    expect frames[ms].text().contains("goal: 10% each") == is_backstage
+    expect pixels_of(frames[ms], [:curtain]).is_empty() == is_backstage
+    expect frames[ms].text().contains("Encore!") == (ms > 3000)
+    expect (player.session.next_timeout() is none) == (ms == 7000)
+  }
+
+  expect frames[7000].runs() != frames[6500].runs()
+  expect player.wait_for(1h).runs() == frames[7000].runs()
+}
+
+test "the curtain call says how often the player was helped" {
+  (helped, words) = each((0, "all your own work"), (1, "with 1 helping hand"))
+  var player = Player.new(figures.cottage)
+  _ = player.press("h".repeat(helped))
+  for at, mark in figures.cottage.marks { _ = player.walk(at, mark.pose) }
+  expect words_of(player.wait()).contains("The Cottage, {words} Enter")
 }

@@ -1,3 +1,4 @@
+// What the terminal shows: the pictures, the meters, the advice and the legend.
 import extra/tui { Color, Frame }
 import ./figures { Figure }
 import ./pixels { extent, pixels_of }
@@ -11,6 +12,8 @@ const shadow_inks: List<Ink> = [:covered, :spill, :selected_covered, :selected_s
 fn lone(solid: Solid, pose: Pose) -> Figure {
   Figure { title: "The Sample", marks: [Prop { solid, pose }] }
 }
+
+// The pictures.
 
 test "a ball's shadow is round in a terminal of any shape" {
   size = each((80, 24), (200, 30), (81, 61), (211, 57))
@@ -33,6 +36,17 @@ test "the stage is on the left and the screen on the right, and both follow a mo
     expect pixels_of(after, [ink]) != pixels_of(before, [ink])
   }
 }
+
+test "without color, the stage, the screen, the meters and the curtain call all use glyphs" {
+  var player = Player { ..Player.new(figures.cottage), medium: :glyphs }
+  backstage = player.press("").text()
+  expect ["**", "222", "XXX", "░░░", "xx spill"].all(glyphs => backstage.contains(glyphs))
+  _ = player.press("hhh")
+  finale = player.wait().text()
+  expect ["▒▒", "███", "==="].all(glyphs => finale.contains(glyphs))
+}
+
+// The meters.
 
 test "the colors and the meters agree on what's uncovered and what spills" {
   // The tile's shadow is 20 by 20, and it's put 5 to the left of the figure.
@@ -92,6 +106,8 @@ test "without color, a meter has its part's glyph" {
   expect text.contains("░░ uncovered") and text.contains("xx spill")
 }
 
+// The advice and the stars.
+
 test "it says why a shadow that's close in area doesn't win" {
   var player = Player.new(figures.fish)
   expect player.press("").text().contains("Cover the faint figure with shadow.")
@@ -141,13 +157,7 @@ test "the advice is always true of the shadow" {
   }
 }
 
-test "nothing changes while the player thinks" {
-  var player = Player.new(figures.rabbit)
-  before = player.press("+x").runs()
-  expect player.session.next_timeout() is none
-  player.session.advance(24h)
-  expect player.press("").runs() == before
-}
+// The rows below the pictures.
 
 test "the legend lists the keys that work, before a win and at the curtain call" {
   var player = Player.new(figures.cottage)
@@ -159,71 +169,6 @@ test "the legend lists the keys that work, before a win and at the curtain call"
   _ = player.press("hhh")
   expect words_of(player.wait())
     .ends_with("Enter go on u/y undo/redo r play it again n/p figure q quit")
-}
-
-test "the curtain call says how often the player was helped" {
-  (helped, words) = each((0, "all your own work"), (1, "with 1 helping hand"))
-  var player = Player.new(figures.cottage)
-  _ = player.press("h".repeat(helped))
-  for at, mark in figures.cottage.marks { _ = player.walk(at, mark.pose) }
-  expect words_of(player.wait()).contains("The Cottage, {words} Enter")
-}
-
-test "a win brings a curtain call, which ends and waits for the player" {
-  var player = Player.new(figures.cottage)
-  _ = player.walk(0, figures.cottage.marks[0].pose)
-  expect pixels_of(player.press("hh"), [:curtain]).is_empty()
-  var time = 0s
-  while player.session.next_timeout() is some(wait) {
-    player.session.advance(wait)
-    time += wait
-    _ = player.press("")
-    expect time <= 7s
-  }
-
-  frame = player.press("")
-  expect not pixels_of(frame, [:curtain]).is_empty() and frame.text().contains("Encore!")
-  expect frame.text().contains("The Cottage, with 2 helping hands")
-  expect pixels_of(player.press("r"), [:curtain]).is_empty()
-}
-
-test "the curtain call takes its time" {
-  var player = Player.of_whole_show()
-  _ = player.press("hhh")
-  var now = 0s, frames = Map<Int, Frame>()
-  for ms in [700, 750, 800, 900, 2900, 3100, 6500, 6950, 7000] {
-    frames[ms] = player.wait_for(Duration.from_ms(ms) - now)
-    now = Duration.from_ms(ms)
-    is_backstage = ms < 800
-    expect frames[ms].text().contains("goal: 10% each") == is_backstage
-    expect pixels_of(frames[ms], [:curtain]).is_empty() == is_backstage
-    expect frames[ms].text().contains("Encore!") == (ms > 3000)
-    expect (player.session.next_timeout() is none) == (ms == 7000)
-  }
-
-  expect frames[7000].runs() != frames[6500].runs()
-  expect player.wait_for(1h).runs() == frames[7000].runs()
-}
-
-test "without color, the stage, the screen, the meters and the curtain call all use glyphs" {
-  var player = Player { ..Player.new(figures.cottage), medium: :glyphs }
-  backstage = player.press("").text()
-  expect ["**", "222", "XXX", "░░░", "xx spill"].all(glyphs => backstage.contains(glyphs))
-  _ = player.press("hhh")
-  finale = player.wait().text()
-  expect ["▒▒", "███", "==="].all(glyphs => finale.contains(glyphs))
-}
-
-test "whatever keys are pressed, time alone changes nothing before a win" (choices: Choices) {
-  var player = Player.of_whole_show((72, 22))
-  _ = player.press("")
-  for choice in choices {
-    frame = player.press_any(choice)
-    if not player.show.puzzle().is_won() { expect player.session.next_timeout() is none }
-    player.session.advance(1h)
-    later = player.press("")
-    if not player.show.puzzle().is_won() { expect later.runs() == frame.runs() }
-  }
 }
 
 test "the legends leave the pictures their rows" {
@@ -246,4 +191,26 @@ test "the words Not saved hide and move nothing, backstage, at a curtain call or
   }
 
   expect unsaved.words().count() == saved.words().count() + 2
+}
+
+// Nothing hurries the player.
+
+test "nothing changes while the player thinks" {
+  var player = Player.new(figures.rabbit)
+  before = player.press("+x").runs()
+  expect player.session.next_timeout() is none
+  player.session.advance(24h)
+  expect player.press("").runs() == before
+}
+
+test "whatever keys are pressed, time alone changes nothing before a win" (choices: Choices) {
+  var player = Player.of_whole_show((72, 22))
+  _ = player.press("")
+  for choice in choices {
+    frame = player.press_any(choice)
+    if not player.show.puzzle().is_won() { expect player.session.next_timeout() is none }
+    player.session.advance(1h)
+    later = player.press("")
+    if not player.show.puzzle().is_won() { expect later.runs() == frame.runs() }
+  }
 }
