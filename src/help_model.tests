@@ -2,6 +2,7 @@
 // shadows, and asks of each mark which prop keeps it.
 import ./figures
 import ./history { History }
+import ./levels { Level }
 import ./pose { Move, Pose }
 import ./prop { Prop }
 import ./puzzle { Puzzle }
@@ -53,7 +54,6 @@ fn model(marks: [Prop], props: [Prop], selected: Size) -> (Int, Prop) {
   panic("props that are all on marks have won")
 }
 
-type Level = Size where it < figures.all.size
 type Moves = List<Move> where it.size <= 4
 type Spot = anywhere(Pose) | off_own_mark(Moves) | off_any_twins_mark(u8, Moves)
 

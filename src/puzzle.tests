@@ -1,13 +1,13 @@
 import vectors { vec2 }
+import ./levels { Level }
 
-type Step = select(Size) | move(Move) | help
-type Steps = List<Step> where it.size <= 20
-type Level = Size where it < figures.all.size
+type Action = select(Size) | move(Move) | help
+type Actions = List<Action> where it.size <= 20
 
-fn after_steps(level: Level, steps: Steps) -> Puzzle {
+fn after_actions(level: Level, actions: Actions) -> Puzzle {
   var puzzle = Puzzle.new(figures.all[level])
-  for step in steps {
-    match step {
+  for action in actions {
+    match action {
       :select(at) => puzzle.select(at % puzzle.props.size)
       :move(move) => puzzle.move(move)
       :help => puzzle.ask_for_help()
@@ -54,8 +54,8 @@ test "a figure that's been made can't be spoiled by a key that's still held down
   expect puzzle.is_won()
 }
 
-test "a move changes only the selected prop" (level: Level, steps: Steps, move: Move) {
-  before = after_steps(level, steps)
+test "a move changes only the selected prop" (level: Level, actions: Actions, move: Move) {
+  before = after_actions(level, actions)
   var puzzle = copy before, expected = copy before.props
   puzzle.move(move)
   if not before.is_won() {

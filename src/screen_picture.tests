@@ -1,5 +1,6 @@
 import extra/tui { Color, Run, Style }
 import ./figures { Figure }
+import ./levels { Level }
 import ./pixels { colors_of, pixels_of }
 import ./pose { Pose }
 import ./prop { Prop }
@@ -82,8 +83,6 @@ test "nothing is drawn beyond the screen's edges, though a shadow may fall there
     }
   }
 }
-
-type Level = Size where it < figures.all.size
 
 // Puts the figure's marks anywhere, which mixes them up with the props in the wings.
 fn scattered(level: Level, poses: [Pose; 7], selected: u8) -> Puzzle {
