@@ -1,14 +1,56 @@
-// These tests play the real main while something gets in the way of its saves: another game, a
-// backup, a file's mode or a missing folder.
+// These tests play the real main while something gets in the way of its saves: a file that it can't
+// open, another game, a backup, the lock file, a missing folder or the disk.
 import file_details
 import io
-import server/scenarios { main_host, read_file_bytes, remove_file, write_file }
+import server/scenarios {
+  HostProcess, main_host, read_file_bytes, remove_file, run_command, start_command, wait,
+  write_file,
+}
 import ./machine {
-  all_files, begin, chmod, expect_next_game, expect_refusal, make_folder, make_link, on_machine,
-  press, quit, quit_silently, quit_unsaved, rename,
+  all_files, begin, chmod, expect_next_game, expect_refusal, leave, make_folder, make_link,
+  on_machine, press, quit, quit_silently, quit_unsaved, rename, screen_of,
 }
 
 fn contents_of(file: Str) -> List<u8> { read_file_bytes(file) else panic("there's no {file}") }
+
+// A file that can't be opened.
+
+test "a file that can't be opened is named, and no file changes" with scenarios {
+  on_machine(() => {
+    quit(begin("--save a"), "h")
+    var contents = read_file_bytes("a") else panic("it wasn't saved")
+    write_file("half", contents[..contents.size / 2])
+    contents[contents.size / 2] ^= 1
+    write_file("flipped", contents)
+    write_file("empty", "")
+    write_file("hello", "hello")
+
+    before = all_files()
+    for file in ["half", "flipped"] { expect_refusal(file, "is damaged") }
+    for file in ["empty", "hello"] { expect_refusal(file, "is not a saved game") }
+    expect_refusal("nowhere/a", "is in a folder that's missing")
+    expect run_command("--save a --no-save", has_terminal: true).exit_code == 2
+    expect all_files() == before
+  })
+}
+
+// Another game, or a backup.
+
+test "only one game at a time may use a file, and a kill frees it" with scenarios {
+  on_machine(() => {
+    first = begin("--save a")
+    expect_refusal("a", "is in use by another game")
+    _ = press(first, "n")
+    expect read_file_bytes("a") is not none
+    expect_refusal("a", "is in use by another game")
+    for options in ["--save b", "--no-save"] { quit(begin(options), "h") }
+
+    leave(first, :kill)
+    next = begin("--save a")
+    expect press(next, "").contains("2/6")
+    quit(next)
+  })
+}
 
 test "a game that began in an unwritable folder spares a star that's won there" with scenarios {
   on_machine(() => {
@@ -55,6 +97,8 @@ test "an exact copy is saved over, but not a game that got past a deleted lock" 
     expect_next_game("b", "turn 45°")
   })
 }
+
+// The lock file.
 
 test "a read-only lock file stops no save, and still keeps a second game out" with scenarios {
   on_machine(() => {
@@ -144,6 +188,57 @@ test "whatever has the lock file's name, a game is saved or names what's at faul
   })
 }
 
+// A missing folder.
+
+// Returns a game whose first step is saved in d/a, and whose second isn't, since d has gone away.
+fn game_without_its_folder() -> HostProcess {
+  write_file("d/other", "")
+  game = begin("--save d/a")
+  expect not press(game, "h").contains("Not saved")
+  rename("d", "away")
+  expect press(game, "h").contains("uncovered 5% ██ spill 7% goal: 10% each Not saved")
+  game
+}
+
+test "a save that failed is tried again at the next change" with scenarios {
+  on_machine(() => {
+    game = game_without_its_folder()
+    rename("away", "d")
+    expect press(game, "").contains("Not saved")
+    expect not press(game, "z").contains("Not saved")
+    quit(game)
+
+    next = begin("--save d/a")
+    for (typed, shown) in [
+      ("", "turn 15°"),
+      ("u", "spill 7%"),
+      ("u", "spill 28%"),
+      ("u", "spill 56%"),
+    ] {
+      expect press(next, typed).contains(shown)
+    }
+
+    quit(next)
+  })
+}
+
+test "a save that failed is tried again at the end, and q says if that fails too" with scenarios {
+  is_back_in_time = each(true, false)
+  on_machine(() => {
+    game = game_without_its_folder()
+    if is_back_in_time { rename("away", "d") }
+    game.type_text("q")
+    expect game.wait_for_exit(1s) == if is_back_in_time { 0 } else { 1 }
+    last_words = game.terminal_output().cut_text("\x1b[?1049l").1 else panic("it kept the screen")
+    expect last_words.contains("the game wasn't saved: d/a") == not is_back_in_time
+
+    if not is_back_in_time { rename("away", "d") }
+    next = begin("--save d/a")
+    expect press(next, "y").contains(if is_back_in_time { "spill 7%" } else { "spill 28%" })
+    quit(next)
+  })
+}
+
 test "a link into a missing folder says so, and works once the folder is there" with scenarios {
   target: Path = each("/here/usb/game", "usb/game", "second")
   on_machine(() => {
@@ -160,5 +255,52 @@ test "a link into a missing folder says so, and works once the folder is there" 
     expect_next_game("usb/game", "turn 15°")
     expect main_host().run_function(() => io.stat_no_follow("l") catch _ { none })?.kind
       is some(:link)
+  })
+}
+
+// The disk.
+
+test "a slow disk holds up no key, and loses none that comes during a save" with scenarios {
+  on_machine(() => {
+    game = begin()
+    scenarios.set_disk_fault(:slow(500ms))
+    for turns in 1..=5 {
+      game.type_text("z")
+      wait(10ms)
+      expect screen_of(game).text().contains("turn {15 * turns}°")
+      wait(300ms)
+    }
+
+    game.type_text("q")
+    expect game.wait_for_exit(1m) == 0
+    scenarios.set_disk_fault(:ok)
+    next = begin()
+    expect press(next, "").contains("turn 75°")
+    quit(next)
+  })
+}
+
+test "whatever fails as it saves, the next game starts, and is one that was played" with scenarios {
+  set_time_limit(120s)
+  on_machine(() => {
+    quit(begin(), "z")
+    code = simulate(() => {
+      game = start_command("", has_terminal: true)
+      for typed in ["z", "zq"] {
+        wait(1s)
+        game.type_text(typed)
+      }
+
+      ended = game.wait_for_exit(1m)
+      game.signal(:kill)
+      ended
+    })
+
+    scenarios.power_loss()
+    next = begin()
+    words = press(next, "")
+    expect ["turn 15°", "turn 30°", "turn 45°"].any(turn => words.contains(turn))
+    if code == 0 { expect words.contains("turn 45°") }
+    quit(next)
   })
 }

@@ -50,6 +50,28 @@ pub fn quit_unsaved(game: HostProcess, reason: Str) {
   expect quit_and_read(game) == (1, ["shadow-theater: the game wasn't saved: {reason}"])
 }
 
+pub type Leaving = q | ctrl_c | sigterm | hangup | closed_input | kill | power_cut | q_at_notice
+
+pub fn leave(game: HostProcess, how: Leaving) {
+  match how {
+    :q => quit(game)
+    :ctrl_c => game.type_text("\x03")
+    :sigterm => game.signal(:term)
+    :hangup => game.signal(:hup)
+    :closed_input => game.close_input()
+    :kill | :power_cut => {
+      wait(1s)
+      if how is :kill { game.signal(:kill) } else { scenarios.power_loss() }
+    }
+    :q_at_notice => {
+      game.resize(50, 16)
+      quit(game, "uu")
+    }
+  }
+
+  expect game.wait_for_exit(1s) is not none
+}
+
 pub fn expect_next_game(file: Str, shown: Str) {
   game = begin("--save {file}")
   expect press(game, "").contains(shown)
