@@ -18,7 +18,7 @@ fn contents_of(file: Str) -> List<u8> { read_file_bytes(file) else panic("there'
 test "a file that can't be opened is named, and no file changes" with scenarios {
   on_machine(() => {
     quit(begin("--save a"), "h")
-    var contents = read_file_bytes("a") else panic("it wasn't saved")
+    var contents = contents_of("a")
     write_file("half", contents[..contents.size / 2])
     contents[contents.size / 2] ^= 1
     write_file("flipped", contents)
@@ -46,9 +46,7 @@ test "only one game at a time may use a file, and a kill frees it" with scenario
     for options in ["--save b", "--no-save"] { quit(begin(options), "h") }
 
     leave(first, :kill)
-    next = begin("--save a")
-    expect press(next, "").contains("2/6")
-    quit(next)
+    expect_next_game("--save a", "2/6")
   })
 }
 
@@ -61,7 +59,7 @@ test "a game that began in an unwritable folder spares a star that's won there" 
     chmod("d", 0o755)
     quit(begin("--save d/g"), "hhh")
     quit_unsaved(first, "d/g was changed by something else")
-    expect_next_game("d/g", "★☆☆☆☆☆")
+    expect_next_game("--save d/g", "★☆☆☆☆☆")
   })
 }
 
@@ -76,7 +74,7 @@ test "a backup that's copied onto the file is spared until it's moved away" with
     rename("a", "away")
     expect not press(game, "z").contains("Not saved")
     quit_silently(game)
-    expect_next_game("a", "turn 45°")
+    expect_next_game("--save a", "turn 45°")
   })
 }
 
@@ -94,7 +92,7 @@ test "an exact copy is saved over, but not a game that got past a deleted lock" 
     quit(second, "z")
     expect press(first, "x").contains("Not saved")
     quit_unsaved(first, "b was changed by something else")
-    expect_next_game("b", "turn 45°")
+    expect_next_game("--save b", "turn 45°")
   })
 }
 
@@ -108,7 +106,7 @@ test "a read-only lock file stops no save, and still keeps a second game out" wi
     expect_refusal("g", "is in use by another game")
     game.type_text("hhh")
     quit_silently(game)
-    expect_next_game("g", "★☆☆☆☆☆")
+    expect_next_game("--save g", "★☆☆☆☆☆")
   })
 }
 
@@ -182,7 +180,7 @@ test "whatever has the lock file's name, a game is saved or names what's at faul
     }
 
     expect_next_game(
-      file,
+      "--save {file}",
       if is_folder_writable and fault is none { "turn 30°" } else { "turn 15°" },
     )
   })
@@ -192,7 +190,7 @@ test "whatever has the lock file's name, a game is saved or names what's at faul
 
 // Returns a game whose first step is saved in d/a, and whose second isn't, since d has gone away.
 fn game_without_its_folder() -> HostProcess {
-  write_file("d/other", "")
+  make_folder("d")
   game = begin("--save d/a")
   expect not press(game, "h").contains("Not saved")
   rename("d", "away")
@@ -226,16 +224,16 @@ test "a save that failed is tried again at the end, and q says if that fails too
   is_back_in_time = each(true, false)
   on_machine(() => {
     game = game_without_its_folder()
-    if is_back_in_time { rename("away", "d") }
-    game.type_text("q")
-    expect game.wait_for_exit(1s) == if is_back_in_time { 0 } else { 1 }
-    last_words = game.terminal_output().cut_text("\x1b[?1049l").1 else panic("it kept the screen")
-    expect last_words.contains("the game wasn't saved: d/a") == not is_back_in_time
+    if is_back_in_time {
+      rename("away", "d")
+      quit_silently(game)
+    } else {
+      quit_unsaved(game, "d/a is in a folder that's missing")
+      rename("away", "d")
+    }
 
-    if not is_back_in_time { rename("away", "d") }
-    next = begin("--save d/a")
-    expect press(next, "y").contains(if is_back_in_time { "spill 7%" } else { "spill 28%" })
-    quit(next)
+    shown = if is_back_in_time { "spill 7%" } else { "spill 28%" }
+    expect_next_game("--save d/a", shown, after_typing: "y")
   })
 }
 
@@ -252,7 +250,7 @@ test "a link into a missing folder says so, and works once the folder is there" 
 
     rename("away", "usb")
     quit(begin("--save l"), "z")
-    expect_next_game("usb/game", "turn 15°")
+    expect_next_game("--save usb/game", "turn 15°")
     expect main_host().run_function(() => io.stat_no_follow("l") catch _ { none })?.kind
       is some(:link)
   })
@@ -274,9 +272,7 @@ test "a slow disk holds up no key, and loses none that comes during a save" with
     game.type_text("q")
     expect game.wait_for_exit(1m) == 0
     scenarios.set_disk_fault(:ok)
-    next = begin()
-    expect press(next, "").contains("turn 75°")
-    quit(next)
+    expect_next_game("", "turn 75°")
   })
 }
 

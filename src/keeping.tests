@@ -1,7 +1,7 @@
 // These tests run the real main again and again on a simulated machine, with nothing in the way of
 // its saves. For those where something is, see hindered.tests.
 import server/scenarios { read_file_bytes, run_command, wait }
-import ./machine { Leaving, all_files, begin, leave, on_machine, press, quit }
+import ./machine { Leaving, all_files, begin, expect_next_game, leave, on_machine, press, quit }
 import ./main as program
 
 test "quitting after every key makes no difference" with scenarios {
@@ -12,9 +12,7 @@ test "quitting after every key makes no difference" with scenarios {
       ("hh", "The Cottage, with 3 helping hands"),
     ] {
       for key in keys.chars { quit(begin(), "{key}") }
-      game = begin()
-      expect press(game, "").contains(shown)
-      quit(game)
+      expect_next_game("", shown)
     }
 
     expect read_file_bytes(".shadow-theater") is not none

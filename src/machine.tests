@@ -36,7 +36,7 @@ pub fn quit(game: HostProcess, typed_first: Str = "") {
 }
 
 // Presses q, and returns the exit code and the lines that follow once the terminal is back.
-pub fn quit_and_read(game: HostProcess) -> (Int?, List<Text>) {
+fn quit_and_read(game: HostProcess) -> (Int?, List<Text>) {
   game.type_text("q")
   code = game.wait_for_exit(1s)
   output = game.terminal_output()
@@ -72,9 +72,9 @@ pub fn leave(game: HostProcess, how: Leaving) {
   expect game.wait_for_exit(1s) is not none
 }
 
-pub fn expect_next_game(file: Str, shown: Str) {
-  game = begin("--save {file}")
-  expect press(game, "").contains(shown)
+pub fn expect_next_game(arguments: Str, shown: Str, after_typing: Str = "") {
+  game = begin(arguments)
+  expect press(game, after_typing).contains(shown)
   quit_silently(game)
 }
 

@@ -1,7 +1,7 @@
 // These tests press Ctrl-Z in the real main, on a simulated machine.
 import server/scenarios { HostProcess, wait, write_file }
 import ./keyboard { codes_for }
-import ./machine { all_files, begin, leave, on_machine, press, quit, rename }
+import ./machine { all_files, begin, leave, make_folder, on_machine, press, quit, rename }
 
 // Presses Ctrl-Z straight after these keys, and once the shell has the terminal, does as fg does.
 fn suspend_and_resume(game: HostProcess, typed_first: Str) {
@@ -36,7 +36,7 @@ test "Ctrl-Z suspends a game that isn't kept, and it carries on afterward" with 
 type Keeping = kept | not_kept | folder_gone | file_replaced | disk_full | disk_failing
 
 fn game_that_is(keeping: Keeping) -> HostProcess {
-  write_file("d/other", "")
+  make_folder("d")
   game = begin(if keeping is :not_kept { "--no-save" } else { "--save d/a" })
   match keeping {
     :kept | :not_kept => {}
