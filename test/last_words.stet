@@ -3,11 +3,8 @@
 import exec
 import file_details
 import io
-import settings
-import tasks
 import unix { Process }
-import extra/tui
-import ./playing { on_terminal, wait_for }
+import ./playing { Game, on_terminal, program }
 
 // A shared folder is one like /tmp. Only root can give a file to another user or group.
 table Hindrance             | file_at_fault: Str | needs_root: Bool {
@@ -32,12 +29,11 @@ fn main() {
 }
 
 fn play_hindered(folder: Path, hindrance: Hindrance, is_put_right: Bool) {
-  program = settings.path("PROGRAM") else panic("PROGRAM isn't set")
-  file_details.make_symlink(program, "{folder}/game")
+  file_details.make_symlink(program(), "{folder}/game")
   io.make_folders("{folder}/e")
   var game = start(folder, "turn 0°")
   game.press("z", "turn 15°")
-  game.quit(0, [])
+  quit_saying(game, 0, [])
 
   hinder("{folder}/e", hindrance)
   game = start(folder, "turn 15°")
@@ -45,14 +41,14 @@ fn play_hindered(folder: Path, hindrance: Hindrance, is_put_right: Bool) {
   if is_put_right {
     put_right("{folder}/e", hindrance)
     game.press("z", "turn 45°")
-    game.quit(0, [])
+    quit_saying(game, 0, [])
   } else {
     reason = "{hindrance.file_at_fault} can't be written: access is denied"
-    game.quit(1, ["shadow-theater: the game wasn't saved: {reason}"])
+    quit_saying(game, 1, ["shadow-theater: the game wasn't saved: {reason}"])
     put_right("{folder}/e", hindrance)
   }
 
-  start(folder, if is_put_right { "turn 45°" } else { "turn 15°" }).quit(0, [])
+  quit_saying(start(folder, if is_put_right { "turn 45°" } else { "turn 15°" }), 0, [])
 }
 
 fn hinder(folder: Path, hindrance: Hindrance) {
@@ -91,40 +87,19 @@ fn put_right(folder: Path, hindrance: Hindrance) {
   }
 }
 
-type Game { child: exec.Child, screen: tui.Pane }
-
 // Starts a game on e/g in the folder, and waits for it to show the text.
 fn start(folder: Path, shown: Str) -> Game {
-  options = exec.Start { ..on_terminal(80, 24), folder, error: :terminal }
-
   // File modes only count for root once it has given up its power to override them.
-  started = if Process.user() == 0 {
-    exec.start("setpriv --bounding-set=-all ./game --save e/g", options)
+  command: exec.Command = if Process.user() == 0 {
+    "setpriv --bounding-set=-all ./game --save e/g"
   } else {
-    exec.start("./game --save e/g", options)
+    "./game --save e/g"
   }
 
-  :started(child) = take started else panic("it didn't start")
-  var game = Game { child, screen: tui.Pane.new(80, 24, 0) }
-  game.press("", shown)
-  game
+  Game.start(command, exec.Start { ..on_terminal(80, 24), folder, error: :terminal }, shown)
 }
 
-fn Game.press(edit self, keys: Str, shown: Str) {
-  terminal = Exec.stream(@child, :input) else panic("it has no terminal")
-  terminal.add(keys.bytes)
-  wait_for(terminal, edit @screen, shown)
-}
-
-// Presses q, and checks the exit code and the lines that follow once the terminal is back.
-fn Game.quit(self, code: u8, lines: [Text]) {
-  terminal = Exec.stream(@child, :input) else panic("it has no terminal")
-  terminal.add("q".bytes)
-  var output = List<u8>()
-  while tasks.limit_waits(10s, () => terminal.next()) is some(more) { output.extend(more) }
-  said = (output.cut_bytes("\x1b[?1049l").1 else panic("it kept the screen")).utf8_lossy()
-  if said.lines().map(line => "{line}") != lines { panic("it said {said}") }
-  if not (exec.wait_for_end(@child) is :exited(found) and found == code) {
-    panic("it didn't exit with {code}")
-  }
+fn quit_saying(game: Game, code: u8, lines: [Text]) {
+  said = game.quit(code)
+  if said != lines { panic("it said {said}") }
 }
