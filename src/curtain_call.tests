@@ -83,6 +83,17 @@ test "the curtain call takes its time" {
   expect player.wait_for(1h).runs() == frames[7000].runs()
 }
 
+test "coming back to a figure that's been made replays its curtain call from the start" {
+  var player = Player.of_whole_show()
+  _ = player.press("hhh")
+  expect player.wait_for(8s).text().contains("Encore!")
+  backstage = player.play("np")
+  expect backstage.starts_with("★☆☆☆☆☆ 1/6 The Cottage") and backstage.contains("goal: 10% each")
+  early = words_of(player.wait_for(2s))
+  expect early.contains("with 3 helping hands") and not early.contains("Encore!")
+  expect player.wait_for(2s).text().contains("Encore!")
+}
+
 test "the curtain call says how often the player was helped" {
   (helped, words) = each((0, "all your own work"), (1, "with 1 helping hand"))
   var player = Player.new(figures.cottage)

@@ -7,8 +7,8 @@ import server/scenarios {
   write_file,
 }
 import ./machine {
-  all_files, begin, chmod, expect_next_game, expect_refusal, leave, make_folder, make_link,
-  on_machine, press, quit, quit_silently, quit_unsaved, rename, screen_of,
+  Leaving, all_files, begin, chmod, expect_next_game, expect_refusal, last_words, leave,
+  make_folder, make_link, on_machine, press, quit, quit_silently, quit_unsaved, rename, screen_of,
 }
 
 fn contents_of(file: Str) -> List<u8> { read_file_bytes(file) else panic("there's no {file}") }
@@ -34,6 +34,18 @@ test "a file that can't be opened is named, and no file changes" with scenarios 
   })
 }
 
+test "a file that's overwritten with text during play is named, and left alone" with scenarios {
+  (file, named) = each(("j", "j"), ("j+k", `"j+k"`))
+  on_machine(() => {
+    game = begin("--save {file}")
+    _ = press(game, "z")
+    write_file(file, "hello")
+    expect press(game, "z").contains("Not saved")
+    quit_unsaved(game, "{named} is not a saved game")
+    expect contents_of(file) == "hello".bytes
+  })
+}
+
 // Another game, or a backup.
 
 test "only one game at a time may use a file, and a kill frees it" with scenarios {
@@ -47,6 +59,24 @@ test "only one game at a time may use a file, and a kill frees it" with scenario
 
     leave(first, :kill)
     expect_next_game("--save a", "2/6")
+  })
+}
+
+test "two long names that differ only in the last letter each have their own lock" with scenarios {
+  (name, other_name) = ("a".repeat(250), "a".repeat(249) + "b")
+  on_machine(() => {
+    first = begin("--save {name}")
+    _ = press(first, "z")
+    second = start_command("--save {name}", has_terminal: true)
+    expect second.wait_for_exit(1s) == 1
+    expect second.terminal_output().lines()
+      == ["shadow-theater: \"{name}\" is in use by another game"]
+
+    other = begin("--save {other_name}")
+    _ = press(other, "zz")
+    for game in [first, other] { quit_silently(game) }
+    expect_next_game("--save {name}", "turn 15°")
+    expect_next_game("--save {other_name}", "turn 30°")
   })
 }
 
@@ -107,6 +137,18 @@ test "a read-only lock file stops no save, and still keeps a second game out" wi
     game.type_text("hhh")
     quit_silently(game)
     expect_next_game("--save g", "★☆☆☆☆☆")
+  })
+}
+
+test "a write-only lock file stops no save, and still keeps a second game out" with scenarios {
+  on_machine(() => {
+    quit(begin("--save g"), "z")
+    chmod("g.in-use", 0o200)
+    game = begin("--save g")
+    expect_refusal("g", "is in use by another game")
+    game.type_text("z")
+    quit_silently(game)
+    expect_next_game("--save g", "turn 30°")
   })
 }
 
@@ -234,6 +276,22 @@ test "a save that failed is tried again at the end, and q says if that fails too
 
     shown = if is_back_in_time { "spill 7%" } else { "spill 28%" }
     expect_next_game("--save d/a", shown, after_typing: "y")
+  })
+}
+
+test "Ctrl-C and SIGTERM say that the last save failed, and keep their exit codes" with scenarios {
+  (how, code) = each((Leaving.ctrl_c, 130), (Leaving.sigterm, 128 + 15))
+  on_machine(() => {
+    make_folder("d")
+    game = begin("--save d/g")
+    _ = press(game, "z")
+    rename("d", "e")
+    _ = press(game, "z")
+    leave(game, how)
+    expect game.exit_code() == code
+    expect last_words(game)
+      == ["shadow-theater: the game wasn't saved: d/g is in a folder that's missing"]
+    expect_next_game("--save e/g", "turn 15°")
   })
 }
 

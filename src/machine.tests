@@ -35,13 +35,16 @@ pub fn quit(game: HostProcess, typed_first: Str = "") {
   expect game.wait_for_exit(1s) == 0
 }
 
-// Presses q, and returns the exit code and the lines that follow once the terminal is back.
+// Returns the lines that a game printed once the terminal was back.
+pub fn last_words(game: HostProcess) -> List<Text> {
+  output = game.terminal_output()
+  said = output.cut_text("\x1b[?1049l").1 else panic("it kept the screen")
+  said.lines().map(line => "{line}")
+}
+
 fn quit_and_read(game: HostProcess) -> (Int?, List<Text>) {
   game.type_text("q")
-  code = game.wait_for_exit(1s)
-  output = game.terminal_output()
-  last_words = output.cut_text("\x1b[?1049l").1 else panic("it kept the screen")
-  (code, last_words.lines().map(line => "{line}"))
+  (game.wait_for_exit(1s), last_words(game))
 }
 
 pub fn quit_silently(game: HostProcess) { expect quit_and_read(game) == (0, []) }

@@ -28,6 +28,13 @@ test "there's no game until one is saved, however long the file's name is" {
   expect game_in(path) == game_at(1)
 }
 
+// A game from another build is only kept out if it locks the same name.
+test "the lock file has the saved file's name up to 240 bytes, and then that name's checksum" {
+  (size, lock) = each((240, "a".repeat(240) + ".in-use"), (241, "3357857318.in-use"))
+  _ = game_in(system.any_path("a".repeat(size)))
+  expect io.list_names(".") == [lock]
+}
+
 test "a file that can't be opened is neither changed nor saved over" {
   whole = saved_game.encode(game_at(1))
   var flipped = copy whole

@@ -21,6 +21,22 @@ test "a stride is one step, and a key that changes nothing is none" {
   expect player.press("ry").text().contains("spill 50%")
 }
 
+test "an r that isn't a step still selects the first prop, and leaves a step to do again" {
+  var player = Player.of_whole_show()
+  start = player.press("").runs()
+  expect player.press("3zu2r").runs() == start and player.selected_number() == 1
+  expect player.play("y").contains("turn 15°") and player.selected_number() == 3
+}
+
+test "after a win, selecting, moving and asking for help are no steps" {
+  var player = Player.of_whole_show()
+  noted = player.press("hh")
+  _ = player.press("h1\t←⇒zh")
+  expect words_of(player.wait_for(1s)).contains("with 3 helping hands")
+  expect player.press("u").runs() == noted.runs()
+  expect words_of(noted).contains("uncovered 5% ██ spill 7%")
+}
+
 test "taking back a win gives up the star, and regaining it starts the curtain call afresh" {
   var player = Player.of_whole_show()
   won = player.press("hhh").runs()
