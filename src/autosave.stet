@@ -1,6 +1,7 @@
 // Saves the game soon after it changes, in a task of its own, so that no key waits for the disk.
 import tasks
-import ./save_file { Problem, SaveFile }
+import ./problem { Problem }
+import ./save_file { SaveFile }
 import ./saved_game { SavedGame }
 
 // The changes that come within this time, as from a key that's held down, share one save.

@@ -85,7 +85,7 @@ pub fn main() -> u8 {
   var state = Show.new(figures.all)
   if edit kept_in is some(file) {
     saved = file.open() catch problem {
-      return io.report(1, "shadow-theater: {file.name_at_fault(problem)} {problem}")
+      return io.report(1, problem.line("shadow-theater", file.path))
     }
 
     if saved is some(game) { state = game.resume(figures.all) }
@@ -98,8 +98,7 @@ pub fn main() -> u8 {
 
     var code: u8 = 0
     if kept_in is some(file) and Autosave.problem() is some(problem) {
-      name = file.name_at_fault(problem)
-      code = io.report(1, "shadow-theater: the game wasn't saved: {name} {problem}")
+      code = io.report(1, problem.line("shadow-theater: the game wasn't saved", file.path))
     }
 
     match ending {

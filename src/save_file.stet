@@ -2,48 +2,19 @@
 import crc
 import file_details
 import io
-import system { FsError }
 import ./denials
 import ./figures
+import ./problem { Problem }
 import ./saved_game { SavedGame, heading }
 
-pub type Problem =
-  | unreadable(FsError)
-  | not_a_game
-  | damaged
-  | no_folder
-  | in_use
-  | changed
-  | unwritable(FsError)
-  | bad_lock(lock_path: Text, FsError)
-
-// This follows the name of the file that's at fault.
-pub Problem is Shown {
-  fn text(self) -> LogLine {
-    match self {
-      :unreadable(reason) => "is unreadable: {reason}"
-      :not_a_game => "is not a saved game"
-      :damaged => "is damaged"
-      :no_folder => "is in a folder that's missing"
-      :in_use => "is in use by another game"
-      :changed => "was changed by something else"
-      :unwritable(reason) | :bad_lock(_, reason) => "can't be written: {reason}"
-    }
-  }
-}
-
 pub type SaveFile {
-  path: Path,
+  pub readonly path: Path,
   lock: io.File? = none,
   last_seen: SavedGame? = none,      // What this game last read from the file, or wrote to it.
   maybe_written: SavedGame? = none,  // What a later save had, if that failed too late to be sure.
 }
 
 pub fn SaveFile.new(path: Path) -> SaveFile { SaveFile { path } }
-
-pub fn SaveFile.name_at_fault(self, problem: Problem) -> Text {
-  if problem is :bad_lock(lock_path, _) { lock_path } else { @path.display() }
-}
 
 // Keeps other games out, and returns the saved game, or none if there's no file yet.
 pub fn SaveFile.open(edit self) -> SavedGame? {
@@ -88,14 +59,14 @@ pub fn SaveFile.save(edit self, game: SavedGame) {
 
   // A backup may have been copied here, or another game may have run while the lock wasn't held.
   if load(@path) is some(found) {
-    if found != @last_seen and found != @maybe_written { fail Problem.changed }
+    if found != @last_seen and found != @maybe_written { fail Problem.replaced }
     (@last_seen, @maybe_written) = (found, none)
   }
 
   with_target(@path, (folder, name) => denials.check_save(folder, name))
   io.save(@path, saved_game.encode(game)) catch e {
     if e.reason is :other { @maybe_written = game }  // It may have replaced the file first.
-    fail problem_in_writing(e)
+    fail Problem.in_writing(e)
   }
 
   (@last_seen, @maybe_written) = (game, none)
@@ -157,7 +128,7 @@ fn with_target(path: Path, act: fn(io.Folder, Str) fails io.Error | Problem) {
     fail if leads_nowhere(path) { Problem.no_folder } else { Problem.unreadable(e.reason) }
   }
 
-  file_details.with_parent(target, act) catch io.Error(e) { fail problem_in_writing(e) }
+  file_details.with_parent(target, act) catch io.Error(e) { fail Problem.in_writing(e) }
 }
 
 // `resolve_link` is denied both for a link into a missing folder and for one that isn't safe to
@@ -170,12 +141,4 @@ fn leads_nowhere(link: Path) -> Bool {
 // A name can't have more than 255 bytes, so a long one has no room for an ending.
 fn lock_name(name: Str) -> Text {
   if name.size <= 240 { "{name}.in-use" } else { "{crc.crc32(0, name)}.in-use" }
-}
-
-fn problem_in_writing(error: io.Error) -> Problem {
-  match error.reason {
-    :missing => :no_folder
-    :busy => :in_use
-    else => :unwritable(error.reason)
-  }
 }

@@ -239,7 +239,7 @@ test "a save that didn't reach the file doesn't make that game its own" {
   expect file.save(game_at(1)) fails :unwritable(:full)
   Fs.free_bytes = room
   io.save("a", saved_game.encode(game_at(1)))
-  expect file.save(game_at(2)) fails :changed
+  expect file.save(game_at(2)) fails :replaced
 }
 
 test "a backup of this very game, from any earlier save, is spared too" {
@@ -247,6 +247,6 @@ test "a backup of this very game, from any earlier save, is spared too" {
   for game in 0..3 { file.save(game_at(game)) }
   backup = game_at(each(0, 1))
   io.save("a", saved_game.encode(backup))
-  expect file.save(game_at(3)) fails :changed
+  expect file.save(game_at(3)) fails :replaced
   expect load("a") == backup
 }
