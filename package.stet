@@ -6,4 +6,4 @@ limits src/main.stet
 
   // --save may name a file anywhere, and no list can name the lock file that goes beside it.
   may edit anything
-  only src/save_file, src/denials, test/run, test/last_words may use files
+  only src/save_file, src/lock, src/links, src/denials, test/run, test/last_words may use files

@@ -14,12 +14,14 @@ pub fn check_folder(folder: io.Folder) {
   }
 }
 
-// Fails where `io.save` of that name would be denied.
-pub fn check_save(folder: io.Folder, name: Str) {
-  check_folder(folder)
-  if may_be_planted(folder, name) or would_lose_group(folder, name) {
-    fail folder.error(name, :denied)
-  }
+// Fails where `io.save` would be denied. Any link has to have been followed already.
+pub fn check_save(target: Path) {
+  file_details.with_parent(target, (folder, name) => {
+    check_folder(folder)
+    if may_be_planted(folder, name) or would_lose_group(folder, name) {
+      fail folder.error(name, :denied)
+    }
+  })
 }
 
 // In a folder such as /tmp, the runtime won't write a stranger's file, or one with a second name.

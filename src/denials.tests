@@ -18,7 +18,7 @@ test "a save is refused beforehand only if it would fail, and asking changes no 
 
   before = (io.list("d"), file_details.metadata("d/a", follow: false))
   var is_refused = false
-  check_save(io.Folder.open_to_edit("d"), "a") catch _ { is_refused = true }
+  check_save("d/a") catch _ { is_refused = true }
   expect (io.list("d"), file_details.metadata("d/a", follow: false)) == before
   if is_refused { expect io.save("d/a", "new") fails _ }
 }
