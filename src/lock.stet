@@ -1,6 +1,5 @@
-// Keeps other games away from a saved file. The lock is on an empty file beside the saved one,
-// which may not be there yet and is replaced at each save. It ends with the program, however that
-// ends.
+// Keeps other games away from a saved file. That file may not be there yet, and is replaced at each
+// save, so the lock is on an empty one beside it. It ends with the program, however that ends.
 import crc
 import file_details
 import io

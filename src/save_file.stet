@@ -5,14 +5,14 @@ import ./denials
 import ./figures
 import ./links
 import ./lock { Lock }
+import ./own_games { OwnGames }
 import ./problem { Problem }
 import ./saved_game { SavedGame, heading }
 
 pub type SaveFile {
   pub readonly path: Path,
   lock: Lock = Lock.new(),
-  last_seen: SavedGame? = none,      // What this game last read from the file, or wrote to it.
-  maybe_written: SavedGame? = none,  // What a later save had, if that failed too late to be sure.
+  own_games: OwnGames = OwnGames.only(none),
 }
 
 pub fn SaveFile.new(path: Path) -> SaveFile { SaveFile { path } }
@@ -20,7 +20,7 @@ pub fn SaveFile.new(path: Path) -> SaveFile { SaveFile { path } }
 // Keeps other games out, and returns the saved game, or none if there's no file yet.
 pub fn SaveFile.open(edit self) -> SavedGame? {
   claim never uses files except [files.read, Lock.hold]
-  claim if succeeds { @last_seen == result }
+  claim if succeeds { @own_games.last_seen == result }
 
   // A file that's refused gets no lock file beside it.
   _ = load(@path)
@@ -29,8 +29,9 @@ pub fn SaveFile.open(edit self) -> SavedGame? {
   @lock.hold(@path) catch :unwritable(_) | :bad_lock(_, _) {}
 
   // Another game may have saved just before it gave up the lock.
-  @last_seen = load(@path)
-  @last_seen
+  found = load(@path)
+  @own_games = OwnGames.only(found)
+  found
 }
 
 pub fn SaveFile.save(edit self, game: SavedGame) {
@@ -38,13 +39,16 @@ pub fn SaveFile.save(edit self, game: SavedGame) {
   claim before io.save(path, _, _) {
     Lock.hold returned _
       and last load(path) returned found
-      and (found is none or (old self).owns(found))
+      and (found is none or (old @own_games).has(found))
   }
 
   // Nothing becomes its own but the game that it's saving, and then no earlier one is.
-  claim every other: SavedGame { not @owns(other) or (old self).owns(other) or other == game }
+  claim every other: SavedGame {
+    not @own_games.has(other) or (old @own_games).has(other) or other == game
+  }
+
   claim if succeeds {
-    every other: SavedGame { @owns(other) == (other == game) }
+    every other: SavedGame { @own_games.has(other) == (other == game) }
   }
 
   claim if succeeds { io.save returned _ }
@@ -59,22 +63,19 @@ pub fn SaveFile.save(edit self, game: SavedGame) {
   @lock.hold(@path)
 
   // A backup may have been copied here, or another game may have run while the lock wasn't held.
-  if load(@path) is some(found) {
-    if found != @last_seen and found != @maybe_written { fail Problem.replaced }
-    (@last_seen, @maybe_written) = (found, none)
-  }
-
+  if load(@path) is some(found) { @own_games.recognize(found) }
   denials.check_save(links.target_of(@path)) catch io.Error(e) { fail Problem.in_writing(e) }
+  @write(game)
+}
+
+// Replaces the file, and notes which games it may now hold.
+fn SaveFile.write(edit self, game: SavedGame) {
   io.save(@path, saved_game.encode(game)) catch e {
-    if e.reason is :other { @maybe_written = game }  // It may have replaced the file first.
+    if e.reason is :other { @own_games.add_maybe_written(game) }  // The disk failed partway.
     fail Problem.in_writing(e)
   }
 
-  (@last_seen, @maybe_written) = (game, none)
-}
-
-spec fn SaveFile.owns(self, game: SavedGame?) -> Bool {
-  game == @last_seen or game == @maybe_written
+  @own_games = OwnGames.only(game)
 }
 
 fn load(path: Path) -> SavedGame? {
