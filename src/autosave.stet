@@ -1,4 +1,5 @@
 // Saves the game soon after it changes, in a task of its own, so that no key waits for the disk.
+import screen_io { ScreenIo }
 import tasks
 import ./problem { Problem }
 import ./save_file { SaveFile }
@@ -7,10 +8,11 @@ import ./saved_game { SavedGame }
 // The changes that come within this time, as from a key that's held down, share one save.
 const pause = 100ms
 
-const changed = tasks.Notify.new()
+const change_noted = tasks.Notify.new()
+const save_ended = tasks.Notify.new()
 pub const problem_changed = tasks.Notify.new()
 
-// What the view and the saving task share.
+// What the view and the saving task share. A game that isn't kept has neither that task nor this.
 pub shared port Autosave = Backlog { note, is_due, problem, latest, end_save }
 
 pub type Backlog {
@@ -27,7 +29,7 @@ pub fn Backlog.note(edit self, take game: SavedGame) {
   if game == @game { return }
   @game = game
   @changes += 1
-  changed.wake_all()
+  change_noted.wake_all()
 }
 
 pub fn Backlog.is_due(self) -> Bool { @changes_tried < @changes }
@@ -39,14 +41,24 @@ pub fn Backlog.latest(self) -> (SavedGame, Size) { (@game, @changes) }
 pub fn Backlog.end_save(edit self, changes: Size, failure: Problem?) {
   if failure != @failure { problem_changed.wake_all() }
   (@changes_tried, @failure) = (changes, failure)
-  changed.wake_all()
+  save_ended.wake_all()
 }
 
-pub fn wait_until_tried() { _ = changed.wait_until(() => not Autosave.is_due()) }
+// Nothing can be saved while the program is suspended, so this has Ctrl-Z wait for the save.
+pub data SavingScreen {}
+
+pub SavingScreen is ScreenIo {
+  forward size, palette, is_full_screen, hold, release, draw, write, read, wait_for_resize
+
+  fn suspend(self) -> ScreenIo.suspend {
+    _ = save_ended.wait_until(() => not Autosave.is_due())
+    ScreenIo.suspend()
+  }
+}
 
 // Saves the changes that are noted until it's canceled, and then whatever isn't saved yet.
 pub fn run(edit file: SaveFile) {
-  while changed.wait_until(() => Autosave.is_due()) and tasks.sleep(pause) is :woke {
+  while change_noted.wait_until(() => Autosave.is_due()) and tasks.sleep(pause) is :woke {
     save(edit file)
   }
 

@@ -8,7 +8,7 @@ import settings
 import tasks
 import terminal
 import extra/term_ui as ui
-import ./autosave { Autosave, Backlog }
+import ./autosave { Autosave, Backlog, SavingScreen }
 import ./figures
 import ./picture { Medium }
 import ./save_file { SaveFile }
@@ -27,43 +27,14 @@ Options is cli.Cli { save as "--save FILE" }
 // How long the program has to finish after a signal such as SIGTERM.
 const time_to_stop = 5s
 
-// Nothing can be saved while the program is suspended, so this has Ctrl-Z wait for the save. It's
-// only for a game that `autosave.run` is saving, or that wait would never end.
-type SavingScreen {}
-
-SavingScreen is ScreenIo {
-  forward size, palette, is_full_screen, hold, release, draw, write, read, wait_for_resize
-
-  fn suspend(self) -> ScreenIo.suspend {
-    autosave.wait_until_tried()
-    ScreenIo.suspend()
+pub fn main() -> u8 {
+  kept_in = chosen_file() catch e { return cli.report(e) }
+  match take kept_in {
+    some(file) => play_and_save(file)
+    none => play_without_saving()
+  } catch e {
+    io.report(1, "shadow-theater: can't use the terminal: {e}")
   }
-}
-
-fn play(take show: Show, screen: terminal.Screen) -> ui.Ending {
-  medium = Medium.of(terminal.palette(:output))
-  options = ui.Options { redraw_on: autosave.problem_changed }
-  ui.run(edit show, options, (edit draft, edit provider) => with ui.View = edit provider {
-    view.draw(edit draft, medium, screen.size(), is_unsaved: Autosave.problem() is not none)
-    Autosave.note(SavedGame.of(draft))
-  })
-}
-
-// Takes over the terminal, runs the view until it ends, and then puts the terminal back. The last
-// save comes before that, so that a second Ctrl-C can't cut it short.
-fn run_on_screen(show: Show, edit kept_in: SaveFile?) -> ui.Ending {
-  (ending, received) = terminal.full_screen(time_to_stop, screen => with ScreenIo = screen.io() {
-    edit file = kept_in else return play(show, screen)
-    tasks.cancel_when_with(
-      edit file,
-      () => with ScreenIo = SavingScreen {} { play(show, screen) },
-      (edit lent) => autosave.run(edit lent),
-    )
-  })
-
-  // If a signal stopped the program, it exits by that signal once main has returned.
-  if received is some(signal) { Signals.exit_with_signal(signal) }
-  ending
 }
 
 // Returns none if the game isn't to be kept.
@@ -80,30 +51,62 @@ fn chosen_file() -> SaveFile? {
   )
 }
 
-pub fn main() -> u8 {
-  var kept_in = chosen_file() catch e { return cli.report(e) }
-  var state = Show.new(figures.all)
-  if edit kept_in is some(file) {
-    saved = file.open() catch problem {
-      return io.report(1, problem.line("shadow-theater", file.path))
-    }
+fn play_without_saving() -> u8 {
+  var show = Show.new(figures.all)
+  ending = on_terminal((screen, medium) => with ScreenIo = screen.io() {
+    ui.run(edit show, (edit draft, edit provider) => with ui.View = edit provider {
+      view.draw(edit draft, medium, screen.size(), is_unsaved: false)
+    })
+  })
 
-    if saved is some(game) { state = game.resume(figures.all) }
+  exit_code(ending, on_quit: 0)
+}
+
+fn play_and_save(take file: SaveFile) -> u8 {
+  saved = file.open() catch problem {
+    return io.report(1, problem.line("shadow-theater", file.path))
   }
 
-  with Autosave = Backlog.new(SavedGame.of(state)) {
-    ending = run_on_screen(state, edit kept_in) catch e {
-      return io.report(1, "shadow-theater: can't use the terminal: {e}")
-    }
+  show = if saved is some(game) { game.resume(figures.all) } else { Show.new(figures.all) }
+  with Autosave = Backlog.new(SavedGame.of(show)) {
+    // The last save comes before the terminal is put back, so a second Ctrl-C can't cut it short.
+    ending = on_terminal((screen, medium) => with ScreenIo = screen.io() {
+      tasks.cancel_when_with(
+        edit file,
+        () => play_noting_changes(show, screen, medium),
+        (edit lent) => autosave.run(edit lent),
+      )
+    })
 
-    var code: u8 = 0
-    if kept_in is some(file) and Autosave.problem() is some(problem) {
-      code = io.report(1, problem.line("shadow-theater: the game wasn't saved", file.path))
-    }
+    problem = Autosave.problem() else return exit_code(ending, on_quit: 0)
+    code = io.report(1, problem.line("shadow-theater: the game wasn't saved", file.path))
+    exit_code(ending, on_quit: code)
+  }
+}
 
-    match ending {
-      :quit => code
-      :interrupted => 130  // as a shell reports Ctrl-C
-    }
+fn play_noting_changes(take show: Show, screen: terminal.Screen, medium: Medium) -> ui.Ending {
+  options = ui.Options { redraw_on: autosave.problem_changed }
+  with ScreenIo = SavingScreen {} {
+    ui.run(edit show, options, (edit draft, edit provider) => with ui.View = edit provider {
+      view.draw(edit draft, medium, screen.size(), is_unsaved: Autosave.problem() is not none)
+      Autosave.note(SavedGame.of(draft))
+    })
+  }
+}
+
+// Takes over the terminal until `play` ends, and then puts it back.
+fn on_terminal(play: fn(terminal.Screen, Medium) -> ui.Ending) -> ui.Ending {
+  (ending, received) =
+    terminal.full_screen(time_to_stop, screen => play(screen, Medium.of(terminal.palette(:output))))
+
+  // If a signal stopped the program, it exits by that signal once main has returned.
+  if received is some(signal) { Signals.exit_with_signal(signal) }
+  ending
+}
+
+fn exit_code(ending: ui.Ending, on_quit: u8) -> u8 {
+  match ending {
+    :quit => on_quit
+    :interrupted => 130  // as a shell reports Ctrl-C
   }
 }
