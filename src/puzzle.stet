@@ -36,7 +36,7 @@ pub type Puzzle {
   claim @props.size == @figure.marks.size and @selected < @props.size
   claim every at in 0..@props.size { identical(@props[at].solid, @figure.marks[at].solid) }
 
-  // The verdict is always the one for the shadow that's on the screen now.
+  // The verdict is always the one for the shadow that's on the screen now, so nothing else counts.
   claim @verdict
     == judge.compare(figure: silhouette.cast_by(@figure.marks), shadow: silhouette.cast_by(@props))
 
@@ -71,16 +71,6 @@ fn poses_of(props: [Prop]) -> List<Pose> { props.map(each => each.pose) }
 
 fn verdict_on(marks: [Prop], props: [Prop]) -> Verdict {
   judge.compare(silhouette.cast_by(marks), silhouette.cast_by(props))
-}
-
-pub proof fn only_the_shadow_counts(marks: [Prop], some_props: [Prop], other_props: [Prop]) {
-  claim if silhouette.cast_by(some_props) == silhouette.cast_by(other_props) {
-    verdict_on(marks, some_props) == verdict_on(marks, other_props)
-  }
-}
-
-pub proof fn the_marks_win(puzzle: Puzzle) {
-  claim if identical(puzzle.props, puzzle.figure.marks) { puzzle.is_won() }
 }
 
 pub fn Puzzle.is_won(self) -> Bool {

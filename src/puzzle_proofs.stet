@@ -1,6 +1,10 @@
-// Promises about whole runs of play. The game doesn't call these functions. Each plays a puzzle on
-// from however its props stand, and claims how that ends.
+// Promises about winning and about whole runs of play. The game doesn't call these functions. All
+// but the first play a puzzle on from however its props stand, and claim how that ends.
 part of puzzle
+
+pub proof fn the_marks_win(puzzle: Puzzle) {
+  claim if identical(puzzle.props, puzzle.figure.marks) { puzzle.is_won() }
+}
 
 // Returns how many requests it took.
 pub fn ask_until_won(edit puzzle: Puzzle) -> Int {
