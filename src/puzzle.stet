@@ -59,18 +59,15 @@ pub fn Puzzle.new(figure: Figure) -> Puzzle {
   Puzzle.of(figure, History.new(wings[..figure.marks.size]), 0)
 }
 
+// Every arrangement is made and judged here. A method that changes one edits the history, and then
+// calls this.
 pub fn Puzzle.of(take figure: Figure, take steps: History, selected: Size) -> Puzzle {
   proved require steps.poses().size == figure.marks.size and selected < figure.marks.size
 
   poses = steps.poses()
   props = List.filled_by(poses.size, at => Prop { ..figure.marks[at], pose: poses[at] })
-  Puzzle { figure, props, selected, verdict: verdict_on(figure.marks, props), history: steps }
-}
-
-fn poses_of(props: [Prop]) -> List<Pose> { props.map(each => each.pose) }
-
-fn verdict_on(marks: [Prop], props: [Prop]) -> Verdict {
-  judge.compare(silhouette.cast_by(marks), silhouette.cast_by(props))
+  verdict = judge.compare(silhouette.cast_by(figure.marks), silhouette.cast_by(props))
+  Puzzle { figure, props, selected, verdict, history: steps }
 }
 
 pub fn Puzzle.is_won(self) -> Bool {
@@ -106,12 +103,13 @@ pub fn Puzzle.move(edit self, move: Move) {
       }
   }
 
+  claim @selected == old @selected
+  claim if (old self).is_won() { identical(self, old self) }
   claim @is_at_most_a_step_on_from(old self) and @times_helped() == (old self).times_helped()
 
   if @is_won() { return }
-  @props[@selected].pose = @props[@selected].pose.after(move)
-  @verdict = verdict_on(@figure.marks, @props)
-  @history.add_move(poses_of(@props), @selected)
+  @history.add_move(@poses_with(@selected, @props[@selected].pose.after(move)), @selected)
+  self = Puzzle.of(@figure, @history, @selected)
 }
 
 // Makes several moves as one step, and stops at one that wins.
@@ -122,13 +120,21 @@ pub fn Puzzle.stride(edit self, move: Move) {
 
   claim @is_at_most_a_step_on_from(old self)
 
+  // The moves go into a history of their own, which is then dropped for the one step.
+  var moved = Puzzle { ..self, history: History.new(@history.poses()) }
   for _ in 0..stride_length {
-    if @verdict.is_win() { break }
-    @props[@selected].pose = @props[@selected].pose.after(move)
-    @verdict = verdict_on(@figure.marks, @props)
+    invariant moved.selected == @selected and identical(moved.figure, @figure)
+    invariant every at in 0..@props.size {
+      (at == @selected and not @is_won()) or moved.props[at].pose == @props[at].pose
+    }
+
+    invariant if @is_won() { moved.is_won() }
+
+    moved.move(move)
   }
 
-  @history.add_move(poses_of(@props), @selected)
+  @history.add_move(moved.history.poses(), @selected)
+  self = Puzzle { ..moved, history: @history }
 }
 
 // Puts one prop on a mark, and selects it.
@@ -175,10 +181,9 @@ pub fn Puzzle.ask_for_help(edit self) {
     @props[placing.prop].solid,
     @figure.marks[placing.mark].solid,
   )
-  @props[placing.prop].pose = @figure.marks[placing.mark].pose
-  @verdict = verdict_on(@figure.marks, @props)
-  @history.add_help(poses_of(@props), @selected, placing.prop)
-  @selected = placing.prop
+  poses = @poses_with(placing.prop, @figure.marks[placing.mark].pose)
+  @history.add_help(poses, @selected, placing.prop)
+  self = Puzzle.of(@figure, @history, placing.prop)
 }
 
 pub fn Puzzle.restart(edit self) {
@@ -214,6 +219,15 @@ pub fn Puzzle.redo(edit self) -> Bool {
   selected = @history.redo() else return false
   self = Puzzle.of(@figure, @history, selected)
   true
+}
+
+// Returns the props' poses, with one of them changed.
+fn Puzzle.poses_with(self, at: Size, changed: Pose) -> List<Pose> {
+  proved require at < @props.size
+
+  var poses = copy @history.poses()
+  poses[at] = changed
+  poses
 }
 
 // If a pose or the count of helping hands has changed, that was one step. Otherwise there was none.

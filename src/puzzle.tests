@@ -99,11 +99,12 @@ test "from any arrangement, help wins in at most one request for each prop" (
 }
 
 test "a stride stops at the move that wins, and is taken back whole" {
-  var poses = poses_of(figures.cottage.marks)
+  var poses = figures.cottage.marks.map(mark => mark.pose)
   poses[0].across -= 2
   var strider = Puzzle.of(figures.cottage, History.new(poses), 0), walker = copy strider
   strider.stride(:right)
   while not walker.is_won() { walker.move(:right) }
   expect strider.is_won() and strider.props == walker.props
-  expect strider.undo() and poses_of(strider.props) == poses and not strider.is_won()
+  expect strider.undo() and strider.props.map(prop => prop.pose) == poses
+  expect not strider.is_won()
 }
