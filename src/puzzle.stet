@@ -142,18 +142,18 @@ pub fn Puzzle.ask_for_help(edit self) {
   claim every at in 0..@props.size { at == @selected or @props[at].pose == (old @props)[at].pose }
   claim if (old self).is_won() { identical(self, old self) }
 
-  // The prop was astray before. Now it's on a mark of its own shape, which was unfilled.
+  // The prop had no exact mark. Now it's on a mark of its own shape, which had no exact prop.
   claim if not (old self).is_won() {
-    stagehand.is_astray((old @props)[@selected], @figure.marks, old @props)
+    stagehand.has_no_exact_mark((old @props)[@selected], @figure.marks, old @props)
       and @figure.marks.has(@props[@selected])
-      and stagehand.is_unfilled(@props[@selected], @figure.marks, old @props)
+      and stagehand.has_no_exact_prop(@props[@selected], @figure.marks, old @props)
       and @times_helped() == (old self).times_helped() + 1
   }
 
   // So asking again and again leads to a win.
   claim if not (old self).is_won() {
-    stagehand.count_unfilled(@figure.marks, @props)
-      == stagehand.count_unfilled(@figure.marks, old @props) - 1
+    stagehand.count_without_exact_prop(@figure.marks, @props)
+      == stagehand.count_without_exact_prop(@figure.marks, old @props) - 1
   }
 
   // It doesn't spoil the player's work while there's a prop that needs it more.
@@ -171,7 +171,7 @@ pub fn Puzzle.ask_for_help(edit self) {
   if @is_won() { return }
   placing = stagehand.choose(@figure.marks, @props, @selected)
     else panic("props that are all on marks have won")
-  proof stagehand.placing_fills_a_mark(
+  proof stagehand.placing_makes_an_exact_pair(
     @figure.marks,
     @props,
     placing.prop,

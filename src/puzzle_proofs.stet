@@ -14,9 +14,9 @@ pub fn ask_until_won(edit puzzle: Puzzle) -> Int {
 
   var requests = 0
   while not puzzle.is_won() {
-    invariant requests + stagehand.count_unfilled(puzzle.figure.marks, puzzle.props)
+    invariant requests + stagehand.count_without_exact_prop(puzzle.figure.marks, puzzle.props)
       <= puzzle.props.size
-    decreases stagehand.count_unfilled(puzzle.figure.marks, puzzle.props)
+    decreases stagehand.count_without_exact_prop(puzzle.figure.marks, puzzle.props)
 
     puzzle.ask_for_help()
     requests += 1

@@ -1,4 +1,8 @@
 // Chooses a prop to place for the player, and the mark to put it on.
+//
+// It pairs props with marks in two rounds: first those that are *exactly on* one, and then those
+// that are *close to* one. A prop or a mark is *free* until it's in a pair, and a prop that's in a
+// pair is what README.md calls in place.
 part stagehand_proofs
 
 import ./judge
@@ -9,9 +13,16 @@ import ./solid { Solid }
 // Positions in the lists of props and of marks.
 pub data Placing { prop: Size, mark: Size }
 
-// Chooses the first prop from `selected` on that isn't in place, and a free mark for it. Returns
-// none if every prop is exactly on a mark. Each prop has the solid of the mark at its own position,
-// but twins, such as two ears, may have taken each other's marks.
+// The positions that aren't in a pair. The props go from the one that help would come to last to
+// the one that it would come to first, so that of twins that share a mark, the later one keeps it.
+data Free { marks: List<Int>, props: List<Int> }
+
+// Chooses the first prop from `selected` on that isn't in place, and the nearest free mark that
+// fits it. If every prop is in place, it chooses the first that's only close to its mark, and that
+// mark. If every prop is exactly on a mark, it returns none.
+//
+// Each prop has the solid of the mark at its own position, but twins, such as two ears, may have
+// taken each other's marks.
 pub fn choose(marks: [Prop], props: [Prop], selected: Size) -> Placing? {
   proved require props.size == marks.size and selected < props.size
   proved require every at in 0..props.size { props[at].solid == marks[at].solid }
@@ -21,100 +32,118 @@ pub fn choose(marks: [Prop], props: [Prop], selected: Size) -> Placing? {
     placing.prop < props.size
       and placing.mark < marks.size
       and marks[placing.mark].solid == props[placing.prop].solid
-      and is_astray(props[placing.prop], marks, props)
-      and is_unfilled(marks[placing.mark], marks, props)
+      and has_no_exact_mark(props[placing.prop], marks, props)
+      and has_no_exact_prop(marks[placing.mark], marks, props)
       and spares_close_props(marks, props, placing.prop, placing.mark)
   }
 
   claim if result is none { silhouette.cast_by(props) == silhouette.cast_by(marks) }
 
-  var free_marks = List.filled_by(marks.size, at => at), astray = List<Size>()
+  after_exact = pair_exact_props(marks, props, selected)
+  (free, first_close_pair) = pair_close_props(marks, props, after_exact)
+  proof what_close_pairs_leave(marks, props, free)
+  prop = free.props.last() else return first_close_pair
+  Placing { prop, mark: nearest_mark(props[prop], marks, free.marks) }
+}
+
+// Pairs each prop with a mark that it's exactly on, and returns what's still free.
+fn pair_exact_props(marks: [Prop], props: [Prop], selected: Size) -> Free {
+  proved require props.size == marks.size and selected < props.size
+  proved require every at in 0..props.size { props[at].solid == marks[at].solid }
+  claim never panics
+  claim terminates
+  claim are_others_paired(marks, props, result) and have_same_solids(marks, props, result)
+  claim every at in result.props { has_no_exact_mark(props[at], marks, props) }
+  claim every mark in result.marks { has_no_exact_prop(marks[mark], marks, props) }
+  claim if result.props.is_empty() { silhouette.cast_by(props) == silhouette.cast_by(marks) }
+
+  var free = Free { marks: List.filled_by(marks.size, at => at), props: [] }
   spec in_order = props[selected..] + props[..selected]
   spec positions = range_list(selected, props.size) + range_list(0, selected)
-
-  // Props that are exactly on marks take them first. This goes backward, so that of twins that
-  // share a mark, the one that help would come to last keeps it.
   for offset in reverse 0..props.size {
-    invariant free_marks.size == astray.size + offset
-    invariant are_left_over(marks, free_marks, props, astray, in_order[offset..])
-    invariant are_others_paired(marks, free_marks, props, astray + positions[..offset])
+    invariant free.marks.size == free.props.size + offset
+    invariant are_left_by_exact_pairs(marks, props, free, in_order[offset..])
+    invariant are_others_paired(marks, props, free.with_props(positions[..offset]))
 
     at = (selected + offset) % props.size
     prove props[at] == in_order[offset]
     prove positions[..offset + 1] == positions[..offset] + [at]
-    match find_exact_mark(props[at], marks, free_marks) {
+    match find_exact_mark(props[at], marks, free.marks) {
       some(taken) => {
-        proof one_more_pair(marks, free_marks, taken, props, astray + positions[..offset], at, [])
-        _ = free_marks.remove(taken)
+        proof one_more_pair(marks, props, free.with_props(positions[..offset]), taken, at, [])
+        _ = free.marks.remove(taken)
       }
-      none => astray.push(at)
+      none => free.props.push(at)
     }
   }
 
-  proof what_is_left_over(marks, free_marks, props, astray, selected)
-  choose_among(marks, free_marks, props, astray)
+  proof what_exact_pairs_leave(marks, props, free, selected)
+  free
 }
 
-// Chooses among the props that are `astray`, which help comes to from last to first. Each that's
-// close to one of the `unfilled` marks is in place, unless a twin has taken that mark before it.
-fn choose_among(marks: [Prop], unfilled: [Int], props: [Prop], astray: [Size]) -> Placing? {
-  proved require are_others_paired(marks, unfilled, props, astray)
-  proved require have_same_solids(marks, unfilled, props, astray)
+// Pairs each prop that's free `before` with a free mark that it's close to. Returns what's still
+// free, and the new pair that help would come to first.
+fn pair_close_props(marks: [Prop], props: [Prop], before: Free) -> (Free, Placing?) {
+  proved require are_others_paired(marks, props, before) and have_same_solids(marks, props, before)
   claim never panics
   claim terminates
-  claim (result is none) == astray.is_empty()
-  claim if result is some(placing) {
-    placing.is_among(marks, unfilled, props, astray)
-      and spares_close_props(marks, props, placing.prop, placing.mark)
-  }
+  claim are_others_paired(marks, props, result.0) and have_same_solids(marks, props, result.0)
+  claim are_none_close(marks, props, result.0)
+  claim every mark in result.0.marks { before.marks.has(mark) }
+  claim every prop in result.0.props { before.props.has(prop) }
+  claim result.1?.is_among(marks, props, before) else (result.0.props.size == before.props.size)
 
-  var free_marks = copy unfilled, out_of_place = List<Size>(), nudge: Placing? = none
-  for done, at in astray {
-    invariant are_others_paired(marks, free_marks, props, out_of_place + astray[done..])
-    invariant have_same_solids(marks, free_marks, props, out_of_place + astray[done..])
-    invariant are_none_close(marks, free_marks, props, out_of_place)
-    invariant every mark in free_marks { unfilled.has(mark) }
-    invariant every prop in out_of_place { astray.has(prop) }
-    invariant nudge?.is_among(marks, unfilled, props, astray) else (out_of_place.size == done)
+  var free = Free { marks: before.marks, props: [] }, pair: Placing? = none
+  for done, at in before.props {
+    invariant are_others_paired(marks, props, free.with_props(before.props[done..]))
+    invariant have_same_solids(marks, props, free.with_props(before.props[done..]))
+    invariant are_none_close(marks, props, free)
+    invariant every mark in free.marks { before.marks.has(mark) }
+    invariant every prop in free.props { before.props.has(prop) }
+    invariant pair?.is_among(marks, props, before) else (free.props.size == done)
 
-    spec rest = astray[done + 1..]
-    prove out_of_place + astray[done..] == out_of_place + [at] + rest
-    match free_marks.find_where(mark => is_close_to_mark(props[at], marks[mark])) {
+    spec rest = before.props[done + 1..]
+    prove before.props[done..] == [at] + rest
+    match free.marks.find_where(mark => is_close_to_mark(props[at], marks[mark])) {
       some(taken) => {
-        proof one_more_pair(marks, free_marks, taken, props, out_of_place, at, rest)
-        nudge = Placing { prop: at, mark: free_marks.remove(taken) }
+        proof one_more_pair(marks, props, free, taken, at, rest)
+        pair = Placing { prop: at, mark: free.marks.remove(taken) }
       }
-      none => out_of_place.push(at)
+      none => free.props.push(at)
     }
   }
 
-  // Props that are all in place may still not win, so then one goes exactly onto its own mark.
-  proof what_is_out_of_place(marks, free_marks, props, out_of_place)
-  prop = out_of_place.last() else return nudge
-  fitting = free_marks.filter(mark => marks[mark].solid == props[prop].solid)
-  prove any mark in free_marks { marks[mark].solid == props[prop].solid }
-  prove fitting.size > 0
-  nearest = fitting.min_by(mark => distance(props[prop], marks[mark]))
-  Placing { prop, mark: nearest else panic("each prop that's out of place has left a mark free") }
+  (free, pair)
 }
 
-// Returns a position in `free`.
-fn find_exact_mark(prop: Prop, marks: [Prop], free: [Int]) -> Size? {
-  proved require every mark in free { 0 <= mark < marks.size }
+// Returns the nearest of the free marks that have the prop's solid.
+fn nearest_mark(prop: Prop, marks: [Prop], free_marks: [Int]) -> Size {
+  proved require every mark in free_marks { 0 <= mark < marks.size }
+  proved require any mark in free_marks { marks[mark].solid == prop.solid }
+  claim free_marks.has(result) and marks[result].solid == prop.solid
 
-  free.find_where(mark => is_on_mark(prop, marks[mark]))
+  fitting = free_marks.filter(mark => marks[mark].solid == prop.solid)
+  prove fitting.size > 0
+  fitting.min_by(mark => distance(prop, marks[mark])) else panic("one of the free marks fits")
+}
+
+// Returns a position in `free_marks`.
+fn find_exact_mark(prop: Prop, marks: [Prop], free_marks: [Int]) -> Size? {
+  proved require every mark in free_marks { 0 <= mark < marks.size }
+
+  free_marks.find_where(mark => is_exactly_on_mark(prop, marks[mark]))
 }
 
 // This goes by the shadow, since a ball may be turned any way, and a rod end for end.
-fn is_on_mark(prop: Prop, mark: Prop) -> Bool {
-  claim result == is_like(prop, mark)
-  claim if result { is_close(prop, mark) }
+fn is_exactly_on_mark(prop: Prop, mark: Prop) -> Bool {
+  claim result == is_exactly_on(prop, mark)
+  claim if result { is_close_to(prop, mark) }
 
   prop.solid == mark.solid and silhouette.cast_by([prop]) == silhouette.cast_by([mark])
 }
 
 fn is_close_to_mark(prop: Prop, mark: Prop) -> Bool {
-  claim result == is_close(prop, mark)
+  claim result == is_close_to(prop, mark)
 
   prop.solid == mark.solid
     and judge.are_near(silhouette.cast_by([prop]), silhouette.cast_by([mark]))
@@ -132,32 +161,35 @@ spec fn shadow_of(prop: Prop) -> [Bool] {
   range_list(0, sample_count).map(at => shades(prop, at))
 }
 
-// A prop is exactly on a mark if it's like it.
-spec fn is_like(a: Prop, b: Prop) -> Bool {
+// They have the same solid and cast the same shadow. Either may be a prop or a mark.
+spec fn is_exactly_on(a: Prop, b: Prop) -> Bool {
   identical(a.solid, b.solid) and shadow_of(a) == shadow_of(b)
 }
 
-spec fn count_like(props: [Prop], like: Prop) -> Int { props.count(it => is_like(it, like)) }
+spec fn count_exactly_on(props: [Prop], spot: Prop) -> Int {
+  props.count(it => is_exactly_on(it, spot))
+}
 
 // The prop is exactly on no mark, or is one too many on its mark.
-pub spec fn is_astray(prop: Prop, marks: [Prop], props: [Prop]) -> Bool {
-  count_like(props, prop) > count_like(marks, prop)
+pub spec fn has_no_exact_mark(prop: Prop, marks: [Prop], props: [Prop]) -> Bool {
+  count_exactly_on(props, prop) > count_exactly_on(marks, prop)
 }
 
 // No prop is exactly on the mark. If a figure had two marks alike, they'd have room for two props.
-pub spec fn is_unfilled(mark: Prop, marks: [Prop], props: [Prop]) -> Bool {
-  count_like(props, mark) < count_like(marks, mark)
+pub spec fn has_no_exact_prop(mark: Prop, marks: [Prop], props: [Prop]) -> Bool {
+  count_exactly_on(props, mark) < count_exactly_on(marks, mark)
 }
 
 // How many of the marks have no prop exactly on them.
-pub spec fn count_unfilled(marks: [Prop], props: [Prop]) -> Int {
+pub spec fn count_without_exact_prop(marks: [Prop], props: [Prop]) -> Int {
   claim 0 <= result <= marks.size
 
   last = marks.last() else return 0
-  count_unfilled(marks[..marks.size - 1], props) + Int(is_unfilled(last, marks, props))
+  count_without_exact_prop(marks[..marks.size - 1], props)
+    + Int(has_no_exact_prop(last, marks, props))
 }
 
-spec fn is_close(prop: Prop, mark: Prop) -> Bool {
+spec fn is_close_to(prop: Prop, mark: Prop) -> Bool {
   opaque
 
   (shadow, wanted) = (silhouette.cast_by([prop]), silhouette.cast_by([mark]))
@@ -167,14 +199,14 @@ spec fn is_close(prop: Prop, mark: Prop) -> Bool {
 }
 
 spec fn has_to_itself(props: [Prop], at: Int, mark: Prop) -> Bool {
-  every other in 0..props.size { is_close(props[other], mark) == (other == at) }
+  every other in 0..props.size { is_close_to(props[other], mark) == (other == at) }
 }
 
 // While any prop is close to no mark, the one that's `moved` had no mark to itself, and no prop was
 // close to the `target` mark and to no other.
 pub spec fn spares_close_props(marks: [Prop], props: [Prop], moved: Int, target: Int) -> Bool {
   if any prop in props {
-    every mark in marks { not is_close(prop, mark) }
+    every mark in marks { not is_close_to(prop, mark) }
   } {
     (every mark in marks { not has_to_itself(props, moved, mark) })
       and every prop in props { not is_close_only_to(prop, marks, target) }
@@ -184,5 +216,5 @@ pub spec fn spares_close_props(marks: [Prop], props: [Prop], moved: Int, target:
 }
 
 spec fn is_close_only_to(prop: Prop, marks: [Prop], at: Int) -> Bool {
-  every other in 0..marks.size { is_close(prop, marks[other]) == (other == at) }
+  every other in 0..marks.size { is_close_to(prop, marks[other]) == (other == at) }
 }
