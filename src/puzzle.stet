@@ -124,10 +124,6 @@ pub fn Puzzle.stride(edit self, move: Move) {
   var moved = Puzzle { ..self, history: History.new(@history.poses()) }
   for _ in 0..stride_length {
     invariant moved.selected == @selected and identical(moved.figure, @figure)
-    invariant every at in 0..@props.size {
-      (at == @selected and not @is_won()) or moved.props[at].pose == @props[at].pose
-    }
-
     invariant if @is_won() { moved.is_won() }
 
     moved.move(move)

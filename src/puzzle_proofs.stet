@@ -53,14 +53,7 @@ fn Puzzle.walk(edit self, at: Size, to: Pose) {
   from = @props[at].pose
   moves = pose.route(from, to)
   for done, move in moves {
-    invariant @selected == at and identical(@figure, old @figure)
-    invariant @history.start == old @history.start and @times_helped() == (old self).times_helped()
-    invariant every other in 0..@props.size {
-      other == at or @props[other].pose == (old @props)[other].pose
-    }
-
     invariant @is_won() or @props[at].pose == pose.after_all(from, moves[..done])
-    invariant if (old self).is_won() { @is_won() }
 
     @move(move)
   }

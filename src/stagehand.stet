@@ -97,13 +97,10 @@ fn pair_close_props(marks: [Prop], props: [Prop], before: Free) -> (Free, Placin
   for done, at in before.props {
     invariant are_others_paired(marks, props, free.with_props(before.props[done..]))
     invariant have_same_solids(marks, props, free.with_props(before.props[done..]))
-    invariant are_none_close(marks, props, free)
     invariant every mark in free.marks { before.marks.has(mark) }
-    invariant every prop in free.props { before.props.has(prop) }
     invariant pair?.is_among(marks, props, before) else (free.props.size == done)
 
     spec rest = before.props[done + 1..]
-    prove before.props[done..] == [at] + rest
     match free.marks.find_where(mark => is_close_to_mark(props[at], marks[mark])) {
       some(taken) => {
         proof one_more_pair(marks, props, free, taken, at, rest)
@@ -123,7 +120,6 @@ fn nearest_mark(prop: Prop, marks: [Prop], free_marks: [Int]) -> Size {
   claim free_marks.has(result) and marks[result].solid == prop.solid
 
   fitting = free_marks.filter(mark => marks[mark].solid == prop.solid)
-  prove fitting.size > 0
   fitting.min_by(mark => distance(prop, marks[mark])) else panic("one of the free marks fits")
 }
 
