@@ -56,6 +56,23 @@ test "each figure can be made with the keys" {
   expect player.press("").text().contains("Bravo!")
 }
 
+test "the keys in README.md's example make the Cottage, and show what it says" {
+  var player = Player.of_whole_show()
+  for (keys, shown) in [
+    ("", "uncovered 88% ██ spill 56%"),
+    ("1⇒⇒⇒⇒⇓⇓⇓⇓⇓++++", "uncovered 40% ██ spill 28%"),
+    ("2⇐⇐⇐⇑⇑⇑⇑+", "uncovered 15% ██ spill 9%"),
+    ("3zzzzzz+⇐⇐⇓", "☆☆☆☆☆☆"),
+    ("⇓", "uncovered 9% ██ spill 3%"),
+  ] {
+    expect player.play(keys).contains(shown)
+  }
+
+  expect player.play("").starts_with("★☆☆☆☆☆ 1/6 The Cottage Bravo!")
+  expect words_of(player.wait_for(1s)).contains("The Cottage, all your own work")
+  expect player.play("\r").contains("The Fish")
+}
+
 test "whatever keys are pressed, the figure can still be made with the keys" (choices: Choices) {
   var player = Player.of_whole_show((72, 22))
   _ = player.press("")
