@@ -99,7 +99,7 @@ Everything in this list is proved for every game that could be played. The proof
 - **What's uncovered and what spills** are true counts of those points, and their percentages are rounded up.
 - **Every figure can be made.** You always have the figure's own props, and from any arrangement there are moves that win.
 - **A move** changes no prop but the selected one. After a win, neither a move nor help changes any.
-- **Help** moves one prop, and leaves the others. In a figure that has no two marks just alike, it takes a prop that isn't exactly on a mark, or one of two twins that are exactly on the same mark. It puts that prop exactly on a mark of its own shape and size, and never one that another prop is exactly on. From any arrangement, asking wins in at most one request for each prop.
+- **Help** moves one prop, and leaves the others. It takes a prop that isn't exactly on a mark, or one of two twins that are exactly on the same mark. It puts that prop exactly on a mark of its own shape and size, and never one that another prop is exactly on. From any arrangement, asking wins in at most one request for each prop. All this supposes that no figure has two marks just alike.
 - **Help spares what you've brought close,** as long as some prop isn't close to any mark. It then never moves a close prop that has its mark to itself. Nor does it put a twin on that mark, provided that the prop is close to no other.
 - **Nothing hurries you.** Until the figure on the stage is made, nothing in the game changes unless you press a key. Even after a win, only a key moves a prop or brings on another figure.
 - **A small window.** When the game is drawn for fewer than 72 columns or 22 rows, no key and no passing time changes it or its curtain call.
